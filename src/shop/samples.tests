@@ -1,0 +1,49 @@
+// Wires and reels for every layer's tests. They're drawn from few values, so that generated wires
+// often share a batch, and reels often run out.
+pub module
+
+import ./reels { Reel }
+import ./wires { Stock, Tooling, Wire }
+
+pub type Color = red | blue
+pub type Gauge = thin | thick
+pub type Applicator = ring | fork
+
+pub data SampleWire {
+  color: Color = :red,
+  gauge: Gauge = :thin,
+  left: Applicator = :ring,
+  right: Applicator = :ring,
+  length: SampleLength,
+}
+
+pub data SampleReel { color: Color = :red, gauge: Gauge = :thin, length: SampleReelLength }
+
+pub type SampleLength = Int where 1 <= it <= 20
+pub type SampleReelLength = Int where 0 <= it <= 60
+
+// Returns the wires of one order, H1.
+pub fn wires_of(samples: [SampleWire]) -> List<Wire> {
+  List.filled_by(samples.size, index => {
+    sample = samples[index]
+    Wire {
+      order: "H1",
+      number: index + 1,
+      stock: Stock { color: sample.color.name, gauge: sample.gauge.name },
+      tooling: Tooling { left: sample.left.name, right: sample.right.name },
+      length: sample.length,
+    }
+  })
+}
+
+// Returns reels that are named R1, R2 and so on.
+pub fn reels_of(samples: [SampleReel]) -> List<Reel> {
+  List.filled_by(samples.size, index => {
+    sample = samples[index]
+    Reel(
+      "R{index + 1}",
+      Stock { color: sample.color.name, gauge: sample.gauge.name },
+      sample.length,
+    )
+  })
+}
