@@ -1,0 +1,104 @@
+// The rack of reels that all the machines draw from.
+import shop/reels { Reel }
+import shop/wires { Millimeters, Name, Stock, Wire }
+
+// Each reel has a slot with its own lock, and its position in the rack is the key. `pull` and `cut`
+// check the reel and deduct from it in one call, and return whether they did.
+internal port Slots {
+  offer(slot: Int, wire: Wire, lead_in: Millimeters) readonly -> Offer
+  pull(slot: Int, wire: Wire, lead_in: Millimeters) -> Bool
+  cut(slot: Int, wire: Wire, lead_in: Millimeters) -> Bool
+  put_back(slot: Int)
+  reel(slot: Int) readonly -> Reel
+}
+
+internal type Offer = free | in_use | cannot_supply
+
+internal locked type Slot { reel: Reel, users: Size = 0 }
+
+internal fn slots_for(reels: [Reel]) -> List<Slot> {
+  // A list of providers can't be empty, so an empty rack gets a slot that no key ever names.
+  if reels.is_empty() {
+    return [Slot { reel: Reel("unused", Stock { color: "none", gauge: "none" }, 0) }]
+  }
+
+  reels.map(reel => Slot { reel })
+}
+
+pub Slot is Slots {
+  fn offer(self, _slot: Int, wire: Wire, lead_in: Millimeters) -> Offer {
+    if not @reel.can_supply(wire, lead_in) { return :cannot_supply }
+    if @users == 0 { :free } else { :in_use }
+  }
+
+  fn pull(edit self, _slot: Int, wire: Wire, lead_in: Millimeters) -> Bool {
+    if not @reel.feed_and_cut(wire, lead_in) { return false }
+    @users += 1
+    true
+  }
+
+  fn cut(edit self, _slot: Int, wire: Wire, lead_in: Millimeters) -> Bool {
+    @reel.cut(wire, lead_in)
+  }
+
+  fn put_back(edit self, _slot: Int) { @users -= 1 }
+
+  fn reel(self, _slot: Int) -> Reel { @reel }
+}
+
+// What never changes about the rack, so that machines can read it without a lock.
+internal type Rack {
+  names: List<Name>,
+  slots_by_stock: Map<Stock, List<Int>>,
+  lead_in: Millimeters,
+}
+
+internal fn Rack.new(reels: [Reel], lead_in: Millimeters) -> Rack {
+  var slots_by_stock = Map<Stock, List<Int>>()
+  for slot, reel in reels { slots_by_stock.get_or_insert(reel.stock, []).push(slot) }
+  Rack { names: reels.map(reel => reel.name), slots_by_stock, lead_in }
+}
+
+internal fn Rack.reel_name(self, slot: Int) -> Name { @names[slot] }
+
+// Where a wire came from. A reel that was pulled gave a lead-in as well.
+internal type Draw = same_reel(Int) | pulled(Int) | no_reel
+
+// Takes the wire's length off the reel that the machine holds, or else off another, which it then
+// holds in its place. The held reel has to be of the wire's color and gauge.
+internal fn Rack.draw(self, edit held: Int?, wire: Wire) -> Draw {
+  if held is some(slot) and Slots.cut(slot, wire, @lead_in) { return :same_reel(slot) }
+  slot = @switch_reels(held, wire) else return :no_reel
+  held = slot
+  :pulled(slot)
+}
+
+internal fn put_back(edit held: Int?) {
+  if held.take() is some(slot) { Slots.put_back(slot) }
+}
+
+// Every reel of this wire is locked from the choice to the deduction, so two machines can't both
+// count on the same length, or both take a reel for free.
+fn Rack.switch_reels(self, held: Int?, wire: Wire) -> Int? {
+  candidates = try @slots_by_stock.get(wire.stock)
+  atomic Slots[..candidates] {
+    chosen = try choose_reel(candidates, wire, @lead_in)
+    if not Slots.pull(chosen, wire, @lead_in) { panic("a locked reel keeps its length") }
+    if held is some(slot) { Slots.put_back(slot) }
+    chosen
+  }
+}
+
+// Returns the first free reel that can supply the wire, or else the first that's in use and can.
+fn choose_reel(candidates: [Int], wire: Wire, lead_in: Millimeters) -> Int? {
+  var first_in_use: Int? = none
+  for slot in candidates {
+    match Slots.offer(slot, wire, lead_in) {
+      :free => return slot
+      :in_use => if first_in_use is none { first_in_use = slot }
+      :cannot_supply => {}
+    }
+  }
+
+  first_in_use
+}
