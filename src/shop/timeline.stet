@@ -1,6 +1,26 @@
 // What happens on a machine, and when.
 pub module
 
+import ./wires { Millimeters, Name, Wire }
+
 // Simulated time, counted from the start of the shift. It's this wide so that no number of wires
 // of any length can overflow it.
 pub type Milliseconds = i128
+
+pub type End = left | right
+
+// `from` is none for the first applicator that's fitted at that end.
+pub data ApplicatorChange { end: End, from: Name?, to: Name }
+
+pub type Action =
+  | take_batch(index: Int)
+  | pull_reel(reel: Name)
+  | change_applicator(ApplicatorChange)
+  | feed_lead_in(reel: Name, length: Millimeters)
+  | cut(reel: Name, wire: Wire)
+  | skip(Wire)  // No reel could supply it.
+
+// An action starts `at` this time, and lasts until the next one starts or the timeline ends.
+pub data Event { at: Milliseconds, action: Action }
+
+pub data Timeline { events: List<Event> = [], end: Milliseconds = 0 }
