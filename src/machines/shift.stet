@@ -1,0 +1,50 @@
+// Runs the machines side by side until every batch is done.
+pub module
+
+import tasks
+import batching/batches { Batch }
+import shop/outcome { Outcome }
+import shop/reels { Reel }
+import shop/timeline { Timeline }
+import ./machine { Machine }
+import ./rack { Rack, Slots, slots_for }
+import ./settings { Settings }
+import ./turns { Agenda, Turns, take_turns }
+
+shared port Batches = BatchQueue { next }
+
+type BatchQueue { size: Size, taken: Size = 0 }
+
+// Returns the index of a batch that no machine has had yet.
+fn BatchQueue.next(edit self) -> Int? {
+  if @taken >= @size { return none }
+  @taken += 1
+  @taken - 1
+}
+
+pub fn run_shift(reels: [Reel], batches: [Batch], settings: Settings) -> Outcome {
+  with Slots = slots_for(reels) { run_machines(reels, batches, settings) }
+}
+
+// The caller provides the reels' slots, so that a test can watch them.
+fn run_machines(reels: [Reel], batches: [Batch], settings: Settings) -> Outcome {
+  rack = Rack(reels, settings.lead_in)
+  working = min(settings.machines, batches.size)  // The others would never get a batch.
+  timelines = with Batches = BatchQueue { size: batches.size }, Turns = Agenda(working) {
+    tasks.map_index(working, number => {
+      take_turns(number, () => run_machine(number, rack, batches, settings))
+    })
+  }
+
+  Outcome {
+    machines: settings.machines,
+    timelines,
+    reels: List.filled_by(reels.size, slot => Slots.reel(slot)),
+  }
+}
+
+fn run_machine(number: Int, rack: Rack, batches: [Batch], settings: Settings) -> Timeline {
+  var machine = Machine(number, settings)
+  while Batches.next() is some(index) { machine.run_batch(rack, index, batches[index]) }
+  machine.timeline
+}

@@ -1,0 +1,139 @@
+import sim
+import batching/batches { make_batches }
+import shop/samples { SampleReel, SampleWire, reels_of, wires_of }
+import shop/timeline { Action }
+import shop/wires { Name, Wire }
+
+type Few = Int where 0 <= it <= 3
+
+// The times are short and close together, so that machines often tie.
+data SampleSettings { more_machines: Few, lead_in: Few, cut_ms: Few, change_ms: Few }
+
+fn SampleSettings.settings(self) -> Settings {
+  Settings {
+    machines: @more_machines + 1,
+    lead_in: @lead_in,
+    feed_speed: 7000,
+    cut_time: @cut_ms * 1ms,
+    reel_change: 1ms,
+    applicator_change: @change_ms * 1ms,
+  }
+}
+
+fn actions_of(outcome: Outcome) -> List<Action> {
+  outcome.timelines.flat_map(timeline => timeline.events.map(event => event.action))
+}
+
+// Checks the rules in NOTES.md against the timelines, without knowing how reels are chosen.
+fn audit(outcome: Outcome, reels: [Reel], wires: [Wire], lead_in: Int) {
+  var remaining = Map.of(reels, reel => (reel.name, Int(reel.start))), seen = List<Wire>()
+  for timeline in outcome.timelines {
+    var left: Name? = none, right: Name? = none, fed: Name? = none
+    for event in timeline.events {
+      match event.action {
+        :take_batch(_) | :pull_reel(_) => fed = none
+        :change_applicator(change) => {
+          edit fitted = if change.end is :left { left } else { right }
+          expect change.from == fitted and change.to != fitted
+          fitted = change.to
+        }
+        :feed_lead_in(reel, length) => {
+          expect length == lead_in
+          remaining[reel] -= length
+          fed = reel
+        }
+        :cut(reel, wire) => {
+          expect fed == reel and left == wire.tooling.left and right == wire.tooling.right
+          expect reels.any(known => known.name == reel and known.stock == wire.stock)
+          remaining[reel] -= wire.length
+          seen.push(wire)
+        }
+        :skip(wire) => {
+          for reel in outcome.reels {
+            expect reel.stock != wire.stock or reel.remaining - lead_in < wire.length
+          }
+
+          seen.push(wire)
+        }
+      }
+    }
+  }
+
+  expect seen.sorted_by(wire => wire.number) == wires
+  expect outcome.reels.map(reel => (reel.name, Int(reel.remaining)))
+    == remaining.map((k, v) => (k, v))
+}
+
+test "the timelines account for every wire and every millimeter" (
+  reel_samples: List<SampleReel>,
+  wire_samples: List<SampleWire>,
+  sample: SampleSettings,
+) {
+  (reels, wires) = (reels_of(reel_samples), wires_of(wire_samples))
+  audit(run_shift(reels, make_batches(wires), sample.settings()), reels, wires, sample.lead_in)
+}
+
+test "two machines share a reel, and the later one finds it spent" {
+  reels = reels_of([SampleReel { length: 36 }])
+  wires = wires_of([
+    SampleWire { length: 10, left: :fork },
+    SampleWire { length: 10, left: :fork },
+    SampleWire { length: 10 },
+    SampleWire { length: 10 },
+  ])
+
+  settings = SampleSettings { more_machines: 1, lead_in: 2, cut_ms: 1, change_ms: 1 }.settings()
+  outcome = run_shift(reels, make_batches(wires), settings)
+  last_actions = outcome.timelines.map(timeline => timeline.events.last()?.action)
+  expect last_actions[0] == :cut("R1", wires[1]) and last_actions[1] == :skip(wires[3])
+  expect outcome.reels[0].remaining == 2
+}
+
+test "any number of machines can be asked for" {
+  few = SampleSettings { more_machines: 0, lead_in: 0, cut_ms: 1, change_ms: 1 }.settings()
+  batches = make_batches(wires_of([SampleWire { length: 1 }]))
+  reels = reels_of([SampleReel { length: 1 }])
+  outcome = run_shift(reels, batches, Settings { ..few, machines: Int.max_value() })
+  expect outcome.timelines.size == 1 and outcome.reels[0].remaining == 0
+}
+
+fn every_reel_adds_up(reels: [Reel], lead_in: Int) -> Bool {
+  for slot, new in reels {
+    reel = Slots.reel(slot)
+    if new.remaining != reel.in_cuts + reel.in_lead_ins + reel.remaining { return false }
+
+    // A lead-in is never spent without a cut, and no cut is made without one.
+    if reel.in_lead_ins % lead_in != 0 or (reel.in_lead_ins == 0) != (reel.in_cuts == 0) {
+      return false
+    }
+  }
+
+  true
+}
+
+test "in any order of tasks, the reels add up at each step and the outcome is the same" {
+  reels = reels_of([SampleReel { length: 45 }, SampleReel { length: 20 }, SampleReel { length: 9 }])
+  var samples = List<SampleWire>()
+  for length in [9, 14, 3] {
+    samples.push(SampleWire { length })
+    samples.push(SampleWire { length, left: :fork })
+    samples.push(SampleWire { length, right: :fork })
+    samples.push(SampleWire { length, left: :fork, right: :fork })
+  }
+
+  wires = wires_of(samples)
+  batches = make_batches(wires)
+  settings = SampleSettings { more_machines: 2, lead_in: 2, cut_ms: 1, change_ms: 3 }.settings()
+  outcome = with Slots = slots_for(reels) {
+    always(
+      () => every_reel_adds_up(reels, 2),
+      () => {
+        simulate(only: [], () => run_machines(reels, batches, settings))
+      },
+    )
+  }
+
+  audit(outcome, reels, wires, 2)
+  expect outcome == run_shift(reels, batches, settings)
+  expect actions_of(outcome).any(action => action is :skip(_))
+}
