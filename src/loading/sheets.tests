@@ -1,0 +1,70 @@
+const reel_header = "reel,color,gauge,length_mm\n"
+const wire_header = "order,color,gauge,length_mm,left_applicator,right_applicator\n"
+
+fn wire_problem(text: Str) -> Text {
+  _ = read_wires(text) catch e { return e.message }
+  "accepted"
+}
+
+fn reel_problem(text: Str) -> Text {
+  _ = read_reels(text) catch e { return e.message }
+  "accepted"
+}
+
+test "columns are found by name, and spaces around a cell are dropped" {
+  reels =
+    read_reels("length_mm, gauge,bin,color,reel\r\n500, 0.5 ,7,\"red, white\",R1\r\n\r\n0,1,,b,R2")
+  expect reels == [
+    Reel("R1", Stock { color: "red, white", gauge: "0.5" }, 500),
+    Reel("R2", Stock { color: "b", gauge: "1" }, 0),
+  ]
+}
+
+test "wires are numbered within their order, and equal rows are separate wires" {
+  wires = read_wires("{wire_header}H1,red,0.5,90,A,B\nH2,red,0.5,90,A,B\nH1,red,0.5,90,A,B\n")
+  expect wires.map(wire => "{wire.order}#{wire.number}") == ["H1#1", "H2#1", "H1#2"]
+  expect wires[0] == Wire {
+    order: "H1",
+    number: 1,
+    stock: Stock { color: "red", gauge: "0.5" },
+    tooling: Tooling { left: "A", right: "B" },
+    length: 90,
+  }
+}
+
+test "a header alone is an empty list" {
+  expect read_wires(wire_header).is_empty() and read_reels(reel_header).is_empty()
+}
+
+test "a wire's length is a whole number from 1 up" {
+  row = "{wire_header}H1,red,0.5,"
+  expect wire_problem("{row}{each(0, -5)},A,B") == "length_mm: must be at least 1, on line 2"
+
+  length = each("1.5", "1.000", "\"1,000\"", "9223372036854775808")
+  expect wire_problem("{row}{length},A,B") == "length_mm: must be a whole number, on line 2"
+}
+
+test "a name can't be blank, or break the report's lines" {
+  expect wire_problem("{wire_header}H1, ,0.5,5,A,B") == "color: can't be blank, on line 2"
+  expect wire_problem("{wire_header}H1,\"a\nb\",0.5,5,A,B")
+    == "color: can't have control characters, on line 2"
+}
+
+test "a missing column or cell is refused" {
+  expect wire_problem("") == "order: there's no column with this name, on line 1"
+  expect wire_problem("{wire_header}H1,red,0.5,5,A")
+    == "a row has a different number of cells than the header, on line 2"
+}
+
+test "a reel can't be negative, or be listed twice" {
+  expect reel_problem("{reel_header}R1,red,1,-1") == "length_mm: can't be negative, on line 2"
+  expect reel_problem("{reel_header}R1,red,1,5\nR1,blue,1,5") == "reel R1 is listed twice"
+}
+
+test "a damaged file is read or refused, and never panics" (position: u16, new_byte: u8?) {
+  var input = copy "{wire_header}H1,\"red\",0.5,90,A,B\nH1,red,0.5,9,A,B\n".bytes
+  index = Int(position) % input.size
+  if new_byte is some(byte) { input[index] = byte } else { input.truncate(index) }
+  wires = read_wires(input.utf8_lossy()) catch _ { return }
+  expect wires.size <= 2
+}
