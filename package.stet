@@ -5,6 +5,7 @@ folder src/shop restricted
 folder src/loading restricted
 folder src/batching restricted
 folder src/machines trusted  // A restricted folder can't have `atomic` blocks.
+folder src/reporting restricted
 
 // All that this program may access. If its code needs more, stet check says what to add.
 limits src/main.stet

@@ -2,7 +2,20 @@ pub module
 
 import ./reels { Reel }
 import ./timeline { Timeline }
+import ./wires { Wire }
 
 // How a shift went. Only the first machines have timelines if there were fewer batches than
 // machines. The reels are in the rack's order, as they were left.
 pub data Outcome { machines: Int, timelines: List<Timeline>, reels: List<Reel> }
+
+// Returns the wires that no reel could supply.
+pub fn Outcome.unsupplied(self) -> List<Wire> {
+  var skipped = List<Wire>()
+  for timeline in @timelines {
+    for event in timeline.events {
+      if event.action is :skip(wire) { skipped.push(wire) }
+    }
+  }
+
+  skipped
+}

@@ -1,0 +1,93 @@
+import batching/batches { make_batches }
+import shop/samples { SampleReel, SampleWire, reels_of, wires_of }
+import shop/timeline { ApplicatorChange, Event }
+
+test "an empty shift still has every section" {
+  expect report(Outcome { machines: 3, timelines: [], reels: [] }, []) == """
+    Machines 1 to 3
+      idle
+
+    Applicator changes
+      none
+
+    Reels (mm)
+      none
+
+    Not supplied
+      none
+
+    Cut 0 of 0 wires in 0 batches, in 0:00:00.000.
+
+    """
+}
+
+test "the tables gather what the timelines show, by time and by wire" {
+  wires = wires_of([
+    SampleWire { length: 20 },
+    SampleWire { length: 10 },
+    SampleWire { length: 5, color: :blue },
+  ])
+
+  var reels = reels_of([SampleReel { length: 15 }])
+  expect reels[0].feed_and_cut(wires[1], 2)
+
+  refit = ApplicatorChange { end: :right, from: "fork", to: "ring" }
+  first = Timeline {
+    events: [
+      Event { at: 0, action: :take_batch(0) },
+      Event { at: 0, action: :skip(wires[2]) },
+      Event { at: 2000, action: :change_applicator(refit) },
+    ],
+    end: 3000,
+  }
+
+  second = Timeline {
+    events: [
+      Event { at: 0, action: :take_batch(1) },
+      Event { at: 0, action: :skip(wires[0]) },
+      Event { at: 0, action: :pull_reel("R1") },
+      Event { at: 1000, action: :change_applicator(ApplicatorChange { ..refit, from: none }) },
+      Event { at: 61_000, action: :feed_lead_in("R1", 2) },
+      Event { at: 61_002, action: :cut("R1", wires[1]) },
+    ],
+    end: 36_000_000,
+  }
+
+  outcome = Outcome { machines: 3, timelines: [first, second, Timeline {}], reels }
+  expect report(outcome, make_batches(wires)) == """
+    Machine 1
+      0:00:00.000  take batch 1: 1 wire of blue thin, applicators ring / ring
+      0:00:00.000  skip H1 #3, 5 mm: no reel can supply it
+      0:00:02.000  change right applicator from fork to ring
+      0:00:03.000  finish
+
+    Machine 2
+       0:00:00.000  take batch 2: 2 wires of red thin, applicators ring / ring
+       0:00:00.000  skip H1 #1, 20 mm: no reel can supply it
+       0:00:00.000  pull reel R1
+       0:00:01.000  fit right applicator ring
+       0:01:01.000  feed a lead-in of 2 mm from R1
+       0:01:01.002  cut H1 #2, 10 mm from R1
+      10:00:00.000  finish
+
+    Machine 3
+      idle
+
+    Applicator changes
+             time  machine  end    from  to
+      0:00:01.000        2  right  -     ring
+      0:00:02.000        1  right  fork  ring
+
+    Reels (mm)
+      reel  color  gauge  start  cuts  lead-ins  leftover
+      R1    red    thin      15    10         2         3
+
+    Not supplied
+      wire   color  gauge  mm  why
+      H1 #1  red    thin   20  no reel has enough left
+      H1 #3  blue   thin    5  not in the rack
+
+    Cut 1 of 3 wires in 2 batches, in 10:00:00.000.
+
+    """
+}
