@@ -77,28 +77,32 @@ internal fn put_back(edit held: Int?) {
   if held.take() is some(slot) { Slots.put_back(slot) }
 }
 
-// Every reel of this wire is locked from the choice to the deduction, so two machines can't both
-// count on the same length, or both take a reel for free.
+// The search locks one reel at a time, so another machine may get to the chosen one first, and then
+// it starts again. A reel that was too short needs no second look, since reels only get shorter.
 fn Rack.switch_reels(self, held: Int?, wire: Wire) -> Int? {
   candidates = try @slots_by_stock.get(wire.stock)
-  atomic Slots[..candidates] {
-    chosen = try choose_reel(candidates, wire, @lead_in)
-    if not Slots.pull(chosen, wire, @lead_in) { panic("a locked reel keeps its length") }
-    if held is some(slot) { Slots.put_back(slot) }
-    chosen
+  loop {
+    (chosen, offer) = try choose_reel(candidates, wire, @lead_in)
+    previous = held else chosen
+    atomic Slots[previous, chosen] {
+      if Slots.offer(chosen, wire, @lead_in) == offer and Slots.pull(chosen, wire, @lead_in) {
+        if held is not none { Slots.put_back(previous) }
+        return chosen
+      }
+    }
   }
 }
 
 // Returns the first free reel that can supply the wire, or else the first that's in use and can.
-fn choose_reel(candidates: [Int], wire: Wire, lead_in: Millimeters) -> Int? {
+fn choose_reel(candidates: [Int], wire: Wire, lead_in: Millimeters) -> (Int, Offer)? {
   var first_in_use: Int? = none
   for slot in candidates {
     match Slots.offer(slot, wire, lead_in) {
-      :free => return slot
+      :free => return (slot, :free)
       :in_use => if first_in_use is none { first_in_use = slot }
       :cannot_supply => {}
     }
   }
 
-  first_in_use
+  (try first_in_use, :in_use)
 }
