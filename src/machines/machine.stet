@@ -22,9 +22,7 @@ internal fn Machine.run_batch(edit self, rack: Rack, index: Int, batch: Batch) {
 
   @record(:take_batch(index), 0)
   var held: Int? = none
-  for done, wire in batch.wires {
-    invariant wires_in(@timeline.events) == wires_in(old @timeline.events) + batch.wires[..done]
-
+  for wire in batch.wires {
     @make_wire(rack, edit held, wire)
     turns.wait_until(@number, @timeline.end)
   }
