@@ -12,3 +12,16 @@
 4. Every wire that I ordered is either cut once or listed as not supplied, and it's only listed if no reel could supply it.
 5. A wire is cut from a reel of its own color and gauge, on a machine that has its applicators fitted.
 6. The same files and options always give the same report.
+
+## Other rules
+- Names are compared exactly, once the spaces around them are dropped. So `Red` isn't `red`, and `0.50` isn't `0.5`. A name can't be blank or have control characters, so a bare end needs a name such as `none`, which counts as an applicator.
+- Columns may come in any order, and others are ignored, even one named `quantity`.
+- A wire is at least 1 mm long, and a reel may be empty. No two reels have the same name. One bad row refuses the whole run.
+- Batches are taken in order of left applicator, right applicator, color and gauge. A batch's wires are cut in the file's order.
+- When machines are ready at the same moment, the one with the lower number goes first.
+- A machine pulls the first reel in the file that can supply its wire and that no machine holds, or else the first that can. List remnants first to use them up.
+- A wire that no reel can supply is skipped, which takes no time. The machine keeps its reel and goes on to the next wire.
+- A reel goes back at the end of a batch, so the next batch pulls one and feeds a lead-in again, even for the same wire.
+- The lead-in and the first wire come off a reel at the moment that it's pulled, before any applicator change. Each later wire comes off as its cut begins.
+- Machines start with no applicators, and fitting the first ones counts as a change. Only an end that differs is changed, and only once a reel has been pulled for the batch. There are enough applicators for every machine.
+- Times are whole milliseconds, and a feed's time is rounded up.
