@@ -48,6 +48,17 @@ test "every option reaches the shift" with scenarios {
   })
 }
 
+test "an option that's left out has the default that README.md gives" with scenarios {
+  defaults = "--machines 3 --lead-in 150 --feed-speed 2000"
+  times = "--cut-time 500ms --reel-change 45s --applicator-change 2m"
+  with_tool(() => {
+    result = run_command("reels orders")
+    expect result == run_command("reels orders {defaults} {times}")
+    expect result.stdout.contains("Machine 3\n  idle\n")
+    expect result.stdout.ends_with("Cut 2 of 2 wires in 2 batches, in 0:04:46.075.\n")
+  })
+}
+
 test "when two machines want a reel's last length, the first gets it and the exit code is 1"
     with scenarios {
   with_tool(() => {

@@ -1,6 +1,7 @@
 import batching/batches { make_batches }
 import shop/samples { SampleReel, SampleWire, reels_of, wires_of }
 import shop/timeline { ApplicatorChange, Event }
+import shop/wires { Wire }
 
 test "an empty shift still has every section" {
   expect report(Outcome { machines: 3, timelines: [], reels: [] }, []) == """
@@ -90,4 +91,47 @@ test "the tables gather what the timelines show, by time and by wire" {
     Cut 1 of 3 wires in 2 batches, in 10:00:00.000.
 
     """
+}
+
+// Returns the rows of a table in the report, without its header, and with one space between cells.
+fn rows_of(text: Str, title: Str) -> List<Text> {
+  section = text.split_text("\n\n").first_where(part => part.starts_with("{title}\n"))
+    else panic("the report has every section")
+  section.lines()[2..].map(line => line.words().list().join(" "))
+}
+
+fn skipping(wires: [Wire]) -> Timeline {
+  Timeline { events: wires.map(wire => Event { at: 0, action: :skip(wire) }) }
+}
+
+test "unsupplied wires are listed by their order's name, and then by their number" {
+  wire = wires_of([SampleWire { length: 5 }])[0]
+  first = skipping([Wire { ..wire, order: "door" }, Wire { ..wire, order: "dash", number: 10 }])
+  second = skipping([Wire { ..wire, order: "dash", number: 2 }, Wire { ..wire, order: "Roof" }])
+  text = report(Outcome { machines: 2, timelines: [first, second], reels: [] }, [])
+  expect rows_of(text, "Not supplied") == [
+    "Roof #1 red thin 5 not in the rack",
+    "dash #2 red thin 5 not in the rack",
+    "dash #10 red thin 5 not in the rack",
+    "door #1 red thin 5 not in the rack",
+  ]
+}
+
+test "a wire is in the rack only if one reel has both its color and its gauge, even an empty one" {
+  reels =
+    reels_of([SampleReel { length: 0 }, SampleReel { color: :blue, gauge: :thick, length: 4 }])
+  wires = wires_of([
+    SampleWire { length: 5 },
+    SampleWire { length: 5, gauge: :thick },
+    SampleWire { length: 5, color: :blue },
+    SampleWire { length: 5, color: :blue, gauge: :thick },
+  ])
+
+  text = report(Outcome { machines: 1, timelines: [skipping(wires)], reels }, [])
+  expect rows_of(text, "Not supplied") == [
+    "H1 #1 red thin 5 no reel has enough left",
+    "H1 #2 red thick 5 not in the rack",
+    "H1 #3 blue thin 5 not in the rack",
+    "H1 #4 blue thick 5 no reel has enough left",
+  ]
 }
