@@ -1,17 +1,22 @@
 // One cutting machine, which works through a batch and keeps its own timeline.
 import batching/batches { Batch }
-import shop/timeline { Action, ApplicatorChange, End, Event, Milliseconds, Timeline }
+import shop/timeline { ApplicatorChange, End, Timeline }
 import shop/wires { Name, Tooling, Wire }
 import ./rack { Rack, put_back }
+import ./rules { fitted, has_right_applicators, wires_in }
 import ./settings { Settings }
 import ./turns
 
 internal type Machine {
   number: Int,
   settings: Settings,
-  tooling: Tooling? = none,
+  left: Name? = none,
+  right: Name? = none,
   internal readonly timeline: Timeline = Timeline {},
 }
+  // The machine's own record of its applicators is what its timeline shows.
+  claim @left == fitted(@timeline.events, :left) and @right == fitted(@timeline.events, :right)
+  claim has_right_applicators(@timeline.events)
 
 internal fn Machine.new(number: Int, settings: Settings) -> Machine { Machine { number, settings } }
 
@@ -20,9 +25,11 @@ internal fn Machine.run_batch(edit self, rack: Rack, index: Int, batch: Batch) {
   // Each of the batch's wires is cut or skipped, once and in order, and no other wire is.
   claim wires_in(@timeline.events) == wires_in(old @timeline.events) + batch.wires
 
-  @record(:take_batch(index), 0)
+  @timeline.record(:take_batch(index), 0)
   var held: Int? = none
   for wire in batch.wires {
+    invariant if held is not none { @has_fitted(batch.tooling) }
+
     @make_wire(rack, edit held, wire)
     turns.wait_until(@number, @timeline.end)
   }
@@ -33,47 +40,48 @@ internal fn Machine.run_batch(edit self, rack: Rack, index: Int, batch: Batch) {
 // The length comes off the reel before any time is spent, so that no applicator is changed for a
 // wire that turns out to have no reel.
 fn Machine.make_wire(edit self, rack: Rack, edit held: Int?, wire: Wire) {
+  proved require if held is not none { @has_fitted(wire.tooling) }
+  claim if held is not none { @has_fitted(wire.tooling) }
   claim wires_in(@timeline.events) == wires_in(old @timeline.events) + [wire]
 
   match rack.draw(edit held, wire) {
-    :no_reel => @record(:skip(wire), 0)
+    :no_reel => @timeline.record(:skip(wire), 0)
     :same_reel(slot) => @cut(rack.reel_name(slot), wire)
     :pulled(slot) => {
       reel = rack.reel_name(slot)
-      @record(:pull_reel(reel), @settings.reel_change.ms())
-      @fit(wire.tooling)
-      @record(:feed_lead_in(reel, @settings.lead_in), @settings.feed_time(@settings.lead_in))
+      @timeline.record(:pull_reel(reel), @settings.reel_change.ms())
+      @fit(:left, wire.tooling.left)
+      @fit(:right, wire.tooling.right)
+      @feed_lead_in(reel)
       @cut(reel, wire)
     }
   }
 }
 
-fn Machine.fit(edit self, tooling: Tooling) {
-  @change_applicator(:left, copy @tooling?.left, tooling.left)
-  @change_applicator(:right, copy @tooling?.right, tooling.right)
-  @tooling = tooling
+fn Machine.fit(edit self, end: End, to: Name) {
+  claim @left == if end is :left { to } else { old @left }
+  claim @right == if end is :right { to } else { old @right }
+  claim wires_in(@timeline.events) == wires_in(old @timeline.events)
+
+  edit applicator = if end is :left { @left } else { @right }
+  if applicator == to { return }
+  change = ApplicatorChange { end, from: replace(edit applicator, to), to }
+  @timeline.record(:change_applicator(change), @settings.applicator_change.ms())
 }
 
-fn Machine.change_applicator(edit self, end: End, take from: Name?, to: Name) {
-  if from == to { return }
-  @record(:change_applicator(ApplicatorChange { end, from, to }), @settings.applicator_change.ms())
+fn Machine.has_fitted(self, tooling: Tooling) -> Bool {
+  @left == tooling.left and @right == tooling.right
+}
+
+fn Machine.feed_lead_in(edit self, reel: Name) {
+  length = @settings.lead_in
+  @timeline.record(:feed_lead_in(reel, length), @settings.feed_time(length))
 }
 
 fn Machine.cut(edit self, reel: Name, wire: Wire) {
-  require @tooling == wire.tooling
+  require @has_fitted(wire.tooling)
+  proved require @has_fitted(wire.tooling)  // So the check above never fails.
+  claim wires_in(@timeline.events) == wires_in(old @timeline.events) + [wire]
 
-  @record(:cut(reel, wire), @settings.feed_time(wire.length) + @settings.cut_time.ms())
-}
-
-fn Machine.record(edit self, take action: Action, duration: Milliseconds) {
-  @timeline.events.push(Event { at: @timeline.end, action })
-  @timeline.end += duration
-}
-
-// The wires that these events cut or skip.
-spec fn wires_in(events: [Event]) -> [Wire] {
-  events.flat_map(event => match event.action {
-    :cut(_, wire) | :skip(wire) => [wire]
-    else => []
-  })
+  @timeline.record(:cut(reel, wire), @settings.feed_time(wire.length) + @settings.cut_time.ms())
 }

@@ -1,5 +1,6 @@
 import batching/batches { make_batches }
 import shop/samples { SampleReel, SampleWire, reels_of, wires_of }
+import shop/timeline { Action, Milliseconds }
 import ./rack { Slots, slots_for }
 import ./turns { Agenda, Turns }
 

@@ -8,6 +8,7 @@ import shop/reels { Reel }
 import shop/timeline { Timeline }
 import ./machine { Machine }
 import ./rack { Rack, Slots, slots_for }
+import ./rules { has_right_applicators }
 import ./settings { Settings }
 import ./turns { Agenda, Turns, take_turns }
 
@@ -23,11 +24,15 @@ fn BatchQueue.next(edit self) -> Int? {
 }
 
 pub fn run_shift(reels: [Reel], batches: [Batch], settings: Settings) -> Outcome {
+  claim every timeline in result.timelines { has_right_applicators(timeline.events) }
+
   with Slots = slots_for(reels) { run_machines(reels, batches, settings) }
 }
 
 // The caller provides the reels' slots, so that a test can watch them.
 fn run_machines(reels: [Reel], batches: [Batch], settings: Settings) -> Outcome {
+  claim every timeline in result.timelines { has_right_applicators(timeline.events) }
+
   rack = Rack(reels, settings.lead_in)
   working = min(settings.machines, batches.size)  // The others would never get a batch.
   timelines = with Batches = BatchQueue { size: batches.size }, Turns = Agenda(working) {
@@ -44,6 +49,8 @@ fn run_machines(reels: [Reel], batches: [Batch], settings: Settings) -> Outcome 
 }
 
 fn run_machine(number: Int, rack: Rack, batches: [Batch], settings: Settings) -> Timeline {
+  claim has_right_applicators(result.events)
+
   var machine = Machine(number, settings)
   while Batches.next() is some(index) { machine.run_batch(rack, index, batches[index]) }
   machine.timeline

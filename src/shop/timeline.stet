@@ -24,3 +24,9 @@ pub type Action =
 pub data Event { at: Milliseconds, action: Action }
 
 pub data Timeline { events: List<Event> = [], end: Milliseconds = 0 }
+
+// Adds an action that starts when the last one ends.
+pub fn Timeline.record(edit self, take action: Action, duration: Milliseconds) {
+  @events.push(Event { at: @end, action })
+  @end += duration
+}

@@ -1,0 +1,33 @@
+// The words in which claims describe a timeline. They read only its events, as a planner would, and
+// the program never runs them.
+import shop/timeline { End, Event }
+import shop/wires { Name, Wire }
+
+// The wires that these events cut or skip.
+internal spec fn wires_in(events: [Event]) -> [Wire] {
+  events.flat_map(event => match event.action {
+    :cut(_, wire) | :skip(wire) => [wire]
+    else => []
+  })
+}
+
+// The applicator that the last change at this end put on, or none if there was no change.
+internal spec fn fitted(events: [Event], end: End) -> Name? {
+  last = events.last() else return none
+  if last.action is :change_applicator(change) and change.end == end { return change.to }
+  fitted(events[..events.size - 1], end)
+}
+
+// The changes before each cut leave that wire's applicators fitted. Each change takes off the
+// applicator that was there, and puts on a different one.
+internal spec fn has_right_applicators(events: [Event]) -> Bool {
+  every at, event in events {
+    match event.action {
+      :cut(_, wire) => fitted(events[..at], :left) == wire.tooling.left
+        and fitted(events[..at], :right) == wire.tooling.right
+      :change_applicator(change) =>
+        change.from == fitted(events[..at], change.end) and change.from != change.to
+      else => true
+    }
+  }
+}
