@@ -15,8 +15,17 @@ internal port Slots {
 internal type Offer = free | in_use | cannot_supply
 
 internal locked type Slot { reel: Reel, users: Size = 0 }
+  // A slot keeps its reel, and that never grows. So a reel that's too short for a wire stays so.
+  claim every method {
+    @reel.name == old @reel.name
+      and @reel.stock == old @reel.stock
+      and @reel.start == old @reel.start
+      and @reel.remaining <= old @reel.remaining
+  }
 
 internal fn slots_for(reels: [Reel]) -> List<Slot> {
+  claim if not reels.is_empty() { result.map(slot => slot.reel) == reels }
+
   // A list of providers can't be empty, so an empty rack gets a slot that no key ever names.
   if reels.is_empty() {
     return [Slot { reel: Reel("unused", Stock { color: "none", gauge: "none" }, 0) }]
@@ -27,39 +36,85 @@ internal fn slots_for(reels: [Reel]) -> List<Slot> {
 
 pub Slot is Slots {
   fn offer(self, _slot: Int, wire: Wire, lead_in: Millimeters) -> Offer {
+    claim (result is not :cannot_supply) == covers(@reel, wire, lead_in)
+
     if not @reel.can_supply(wire, lead_in) { return :cannot_supply }
     if @users == 0 { :free } else { :in_use }
   }
 
   fn pull(edit self, _slot: Int, wire: Wire, lead_in: Millimeters) -> Bool {
+    claim result == covers(old @reel, wire, lead_in)
+    claim @reel.in_cuts == old @reel.in_cuts + if result { wire.length } else { 0 }
+    claim @reel.in_lead_ins == old @reel.in_lead_ins + if result { lead_in } else { 0 }
+
     if not @reel.feed_and_cut(wire, lead_in) { return false }
     @users += 1
     true
   }
 
   fn cut(edit self, _slot: Int, wire: Wire, lead_in: Millimeters) -> Bool {
+    claim result == covers(old @reel, wire, lead_in)
+    claim @reel.in_cuts == old @reel.in_cuts + if result { wire.length } else { 0 }
+    claim @reel.in_lead_ins == old @reel.in_lead_ins
+
     @reel.cut(wire, lead_in)
   }
 
-  fn put_back(edit self, _slot: Int) { @users -= 1 }
+  fn put_back(edit self, _slot: Int) {
+    claim @reel == old @reel
 
-  fn reel(self, _slot: Int) -> Reel { @reel }
+    @users -= 1
+  }
+
+  fn reel(self, _slot: Int) -> Reel {
+    claim result == @reel
+
+    @reel
+  }
+}
+
+spec fn covers(reel: Reel, wire: Wire, lead_in: Int) -> Bool {
+  reel.stock == wire.stock and reel.remaining - lead_in >= wire.length
 }
 
 // What never changes about the rack, so that machines can read it without a lock.
 internal type Rack {
   names: List<Name>,
   slots_by_stock: Map<Stock, List<Int>>,
-  lead_in: Millimeters,
+  internal readonly lead_in: Millimeters,
+  internal readonly reels: ProofOnly<List<Reel>>,  // as they were when the shift began
+}
+  claim @names == @reels.map(reel => reel.name)
+  claim is_index_of(@slots_by_stock, @reels)
+
+// Each reel is listed under its color and gauge, and under no other.
+spec fn is_index_of(slots_by_stock: Map<Stock, List<Int>>, reels: [Reel]) -> Bool {
+  (every slot, reel in reels {
+    slots_by_stock.get(reel.stock) is some(slots) and slots.has(slot)
+  })
+    and every stock, slots in slots_by_stock {
+      every slot in slots { reels.get(slot)?.stock == stock }
+    }
 }
 
 internal fn Rack.new(reels: [Reel], lead_in: Millimeters) -> Rack {
+  claim result.reels == reels and result.lead_in == lead_in
+
   var slots_by_stock = Map<Stock, List<Int>>()
-  for slot, reel in reels { slots_by_stock.get_or_insert(reel.stock, []).push(slot) }
-  Rack { names: reels.map(reel => reel.name), slots_by_stock, lead_in }
+  for slot, reel in reels {
+    invariant is_index_of(slots_by_stock, reels[..slot])
+
+    slots_by_stock.get_or_insert(reel.stock, []).push(slot)
+  }
+
+  Rack { names: reels.map(reel => reel.name), slots_by_stock, lead_in, reels: proof_only(reels) }
 }
 
-internal fn Rack.reel_name(self, slot: Int) -> Name { @names[slot] }
+internal fn Rack.reel_name(self, slot: Int) -> Name {
+  claim @reels.get(slot)?.name == result
+
+  @names[slot]
+}
 
 // Where a wire came from. A reel that was pulled gave a lead-in as well.
 internal type Draw = same_reel(Int) | pulled(Int) | no_reel
