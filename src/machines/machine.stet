@@ -1,9 +1,9 @@
 // One cutting machine, which works through a batch and keeps its own timeline.
 import batching/batches { Batch }
 import shop/timeline { ApplicatorChange, End, Timeline }
-import shop/wires { Name, Tooling, Wire }
+import shop/wires { Millimeters, Name, Tooling, Wire }
 import ./rack { Rack, put_back }
-import ./rules { fitted, has_right_applicators, wires_in }
+import ./rules { adds_cuts, cuts_in, fitted, has_right_applicators, lead_ins_in, wires_in }
 import ./settings { Settings }
 import ./turns
 
@@ -24,11 +24,16 @@ internal fn Machine.new(number: Int, settings: Settings) -> Machine { Machine { 
 internal fn Machine.run_batch(edit self, rack: Rack, index: Int, batch: Batch) {
   // Each of the batch's wires is cut or skipped, once and in order, and no other wire is.
   claim wires_in(@timeline.events) == wires_in(old @timeline.events) + batch.wires
+  claim adds_cuts(old @timeline.events, @timeline.events, rack.cuts_charged())
+  claim lead_ins_in(@timeline.events) == lead_ins_in(old @timeline.events) + rack.lead_ins_charged()
 
   @timeline.record(:take_batch(index), 0)
   var held: Int? = none
   for wire in batch.wires {
     invariant if held is not none { @has_fitted(batch.tooling) }
+    invariant adds_cuts(old @timeline.events, @timeline.events, rack.cuts_charged())
+    invariant lead_ins_in(@timeline.events)
+      == lead_ins_in(old @timeline.events) + rack.lead_ins_charged()
 
     @make_wire(rack, edit held, wire)
     turns.wait_until(@number, @timeline.end)
@@ -43,6 +48,8 @@ fn Machine.make_wire(edit self, rack: Rack, edit held: Int?, wire: Wire) {
   proved require if held is not none { @has_fitted(wire.tooling) }
   claim if held is not none { @has_fitted(wire.tooling) }
   claim wires_in(@timeline.events) == wires_in(old @timeline.events) + [wire]
+  claim cuts_in(@timeline.events) == cuts_in(old @timeline.events) + rack.cuts_charged()
+  claim lead_ins_in(@timeline.events) == lead_ins_in(old @timeline.events) + rack.lead_ins_charged()
 
   match rack.draw(edit held, wire) {
     :no_reel => @timeline.record(:skip(wire), 0)
@@ -52,7 +59,7 @@ fn Machine.make_wire(edit self, rack: Rack, edit held: Int?, wire: Wire) {
       @timeline.record(:pull_reel(reel), @settings.reel_change.ms())
       @fit(:left, wire.tooling.left)
       @fit(:right, wire.tooling.right)
-      @feed_lead_in(reel)
+      @feed_lead_in(reel, rack.lead_in)
       @cut(reel, wire)
     }
   }
@@ -62,6 +69,8 @@ fn Machine.fit(edit self, end: End, to: Name) {
   claim @left == if end is :left { to } else { old @left }
   claim @right == if end is :right { to } else { old @right }
   claim wires_in(@timeline.events) == wires_in(old @timeline.events)
+  claim cuts_in(@timeline.events) == cuts_in(old @timeline.events)
+  claim lead_ins_in(@timeline.events) == lead_ins_in(old @timeline.events)
 
   edit applicator = if end is :left { @left } else { @right }
   if applicator == to { return }
@@ -73,8 +82,7 @@ fn Machine.has_fitted(self, tooling: Tooling) -> Bool {
   @left == tooling.left and @right == tooling.right
 }
 
-fn Machine.feed_lead_in(edit self, reel: Name) {
-  length = @settings.lead_in
+fn Machine.feed_lead_in(edit self, reel: Name, length: Millimeters) {
   @timeline.record(:feed_lead_in(reel, length), @settings.feed_time(length))
 }
 
@@ -82,6 +90,8 @@ fn Machine.cut(edit self, reel: Name, wire: Wire) {
   require @has_fitted(wire.tooling)
   proved require @has_fitted(wire.tooling)  // So the check above never fails.
   claim wires_in(@timeline.events) == wires_in(old @timeline.events) + [wire]
+  claim cuts_in(@timeline.events) == cuts_in(old @timeline.events) + [(some(reel), wire)]
+  claim lead_ins_in(@timeline.events) == lead_ins_in(old @timeline.events)
 
   @timeline.record(:cut(reel, wire), @settings.feed_time(wire.length) + @settings.cut_time.ms())
 }

@@ -111,9 +111,29 @@ internal fn Rack.new(reels: [Reel], lead_in: Millimeters) -> Rack {
 }
 
 internal fn Rack.reel_name(self, slot: Int) -> Name {
-  claim @reels.get(slot)?.name == result
+  claim @name_at(slot) == result
 
   @names[slot]
+}
+
+// The name of the reel in a slot, which is none if there's no such slot.
+spec fn Rack.name_at(self, slot: Int) -> Name? { @reels.get(slot)?.name }
+
+// The lead-ins that the slots have charged this machine for, each with its reel.
+internal spec fn Rack.lead_ins_charged(self) -> [(Name?, Int)] {
+  Slots.pull.calls
+    .filter(call => call.result == true)
+    .map(call => (@name_at(call.args.slot), Int(call.args.lead_in)))
+}
+
+// The cuts that the slots have charged this machine for, each with its reel, in no special order.
+internal spec fn Rack.cuts_charged(self) -> [(Name?, Wire)] {
+  Slots.pull.calls
+      .filter(call => call.result == true)
+      .map(call => (@name_at(call.args.slot), call.args.wire))
+    + Slots.cut.calls
+      .filter(call => call.result == true)
+      .map(call => (@name_at(call.args.slot), call.args.wire))
 }
 
 // Where a wire came from. A reel that was pulled gave a lead-in as well.
@@ -122,6 +142,13 @@ internal type Draw = same_reel(Int) | pulled(Int) | no_reel
 // Takes the wire's length off the reel that the machine holds, or else off another, which it then
 // holds in its place. The held reel has to be of the wire's color and gauge.
 internal fn Rack.draw(self, edit held: Int?, wire: Wire) -> Draw {
+  claim match result {
+    :same_reel(slot) => @cuts_charged() == [(@name_at(slot), wire)] and @lead_ins_charged() == []
+    :pulled(slot) => @cuts_charged() == [(@name_at(slot), wire)]
+      and @lead_ins_charged() == [(@name_at(slot), Int(@lead_in))]
+    :no_reel => @cuts_charged() == [] and @lead_ins_charged() == []
+  }
+
   if held is some(slot) and Slots.cut(slot, wire, @lead_in) { return :same_reel(slot) }
   slot = @switch_reels(held, wire) else return :no_reel
   held = slot
@@ -135,8 +162,17 @@ internal fn put_back(edit held: Int?) {
 // The search locks one reel at a time, so another machine may get to the chosen one first, and then
 // it starts again. A reel that was too short needs no second look, since reels only get shorter.
 fn Rack.switch_reels(self, held: Int?, wire: Wire) -> Int? {
+  claim if result is some(slot) {
+    @cuts_charged() == [(@name_at(slot), wire)]
+      and @lead_ins_charged() == [(@name_at(slot), Int(@lead_in))]
+  } else {
+    @cuts_charged() == [] and @lead_ins_charged() == []
+  }
+
   candidates = try @slots_by_stock.get(wire.stock)
   loop {
+    invariant @cuts_charged() == [] and @lead_ins_charged() == []
+
     (chosen, offer) = try choose_reel(candidates, wire, @lead_in)
     previous = held else chosen
     atomic Slots[previous, chosen] {

@@ -11,6 +11,25 @@ internal spec fn wires_in(events: [Event]) -> [Wire] {
   })
 }
 
+// Each cut's reel and wire.
+internal spec fn cuts_in(events: [Event]) -> [(Name?, Wire)] {
+  events.flat_map(event => if event.action is :cut(reel, wire) { [(some(reel), wire)] } else { [] })
+}
+
+// `after` has the cuts in `before`, and also just these, in any order.
+internal spec fn adds_cuts(before: [Event], after: [Event], cuts: [(Name?, Wire)]) -> Bool {
+  every cut: (Name?, Wire) {
+    cuts_in(after).count_of(cut) == cuts_in(before).count_of(cut) + cuts.count_of(cut)
+  }
+}
+
+// Each lead-in's reel and length.
+internal spec fn lead_ins_in(events: [Event]) -> [(Name?, Int)] {
+  events.flat_map(event => {
+    if event.action is :feed_lead_in(reel, length) { [(some(reel), Int(length))] } else { [] }
+  })
+}
+
 // The applicator that the last change at this end put on, or none if there was no change.
 internal spec fn fitted(events: [Event], end: End) -> Name? {
   last = events.last() else return none

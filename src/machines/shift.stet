@@ -8,7 +8,7 @@ import shop/reels { Reel }
 import shop/timeline { Timeline }
 import ./machine { Machine }
 import ./rack { Rack, Slots, slots_for }
-import ./rules { has_right_applicators }
+import ./rules { adds_cuts, has_right_applicators, lead_ins_in }
 import ./settings { Settings }
 import ./turns { Agenda, Turns, take_turns }
 
@@ -51,7 +51,17 @@ fn run_machines(reels: [Reel], batches: [Batch], settings: Settings) -> Outcome 
 fn run_machine(number: Int, rack: Rack, batches: [Batch], settings: Settings) -> Timeline {
   claim has_right_applicators(result.events)
 
+  // The timeline shows just what the reels were charged for: the same reels, wires and lengths.
+  claim adds_cuts([], result.events, rack.cuts_charged())
+  claim lead_ins_in(result.events) == rack.lead_ins_charged()
+
   var machine = Machine(number, settings)
-  while Batches.next() is some(index) { machine.run_batch(rack, index, batches[index]) }
+  while Batches.next() is some(index) {
+    invariant adds_cuts([], machine.timeline.events, rack.cuts_charged())
+    invariant lead_ins_in(machine.timeline.events) == rack.lead_ins_charged()
+
+    machine.run_batch(rack, index, batches[index])
+  }
+
   machine.timeline
 }
