@@ -3,7 +3,9 @@ import batching/batches { Batch }
 import shop/timeline { ApplicatorChange, End, Timeline }
 import shop/wires { Millimeters, Name, Tooling, Wire }
 import ./rack { Rack, put_back }
-import ./rules { adds_cuts, cuts_in, fitted, has_right_applicators, lead_ins_in, wires_in }
+import ./rules {
+  adds_cuts, cuts_in, fitted, has_right_applicators, lead_ins_in, skips_in, wires_in,
+}
 import ./settings { Settings }
 import ./turns
 
@@ -26,6 +28,9 @@ internal fn Machine.run_batch(edit self, rack: Rack, index: Int, batch: Batch) {
   claim wires_in(@timeline.events) == wires_in(old @timeline.events) + batch.wires
   claim adds_cuts(old @timeline.events, @timeline.events, rack.cuts_charged())
   claim lead_ins_in(@timeline.events) == lead_ins_in(old @timeline.events) + rack.lead_ins_charged()
+  claim every skipped in skips_in(@timeline.events) {
+    skips_in(old @timeline.events).has(skipped) or rack.has_refused(skipped)
+  }
 
   @timeline.record(:take_batch(index), 0)
   var held: Int? = none
@@ -34,6 +39,9 @@ internal fn Machine.run_batch(edit self, rack: Rack, index: Int, batch: Batch) {
     invariant adds_cuts(old @timeline.events, @timeline.events, rack.cuts_charged())
     invariant lead_ins_in(@timeline.events)
       == lead_ins_in(old @timeline.events) + rack.lead_ins_charged()
+    invariant every skipped in skips_in(@timeline.events) {
+      skips_in(old @timeline.events).has(skipped) or rack.has_refused(skipped)
+    }
 
     @make_wire(rack, edit held, wire)
     turns.wait_until(@number, @timeline.end)
@@ -50,6 +58,9 @@ fn Machine.make_wire(edit self, rack: Rack, edit held: Int?, wire: Wire) {
   claim wires_in(@timeline.events) == wires_in(old @timeline.events) + [wire]
   claim cuts_in(@timeline.events) == cuts_in(old @timeline.events) + rack.cuts_charged()
   claim lead_ins_in(@timeline.events) == lead_ins_in(old @timeline.events) + rack.lead_ins_charged()
+  claim every skipped in skips_in(@timeline.events) {
+    skips_in(old @timeline.events).has(skipped) or rack.has_refused(skipped)
+  }
 
   match rack.draw(edit held, wire) {
     :no_reel => @timeline.record(:skip(wire), 0)
@@ -71,6 +82,7 @@ fn Machine.fit(edit self, end: End, to: Name) {
   claim wires_in(@timeline.events) == wires_in(old @timeline.events)
   claim cuts_in(@timeline.events) == cuts_in(old @timeline.events)
   claim lead_ins_in(@timeline.events) == lead_ins_in(old @timeline.events)
+  claim skips_in(@timeline.events) == skips_in(old @timeline.events)
 
   edit applicator = if end is :left { @left } else { @right }
   if applicator == to { return }
@@ -92,6 +104,7 @@ fn Machine.cut(edit self, reel: Name, wire: Wire) {
   claim wires_in(@timeline.events) == wires_in(old @timeline.events) + [wire]
   claim cuts_in(@timeline.events) == cuts_in(old @timeline.events) + [(some(reel), wire)]
   claim lead_ins_in(@timeline.events) == lead_ins_in(old @timeline.events)
+  claim skips_in(@timeline.events) == skips_in(old @timeline.events)
 
   @timeline.record(:cut(reel, wire), @settings.feed_time(wire.length) + @settings.cut_time.ms())
 }

@@ -136,6 +136,13 @@ internal spec fn Rack.cuts_charged(self) -> [(Name?, Wire)] {
       .map(call => (@name_at(call.args.slot), call.args.wire))
 }
 
+// Each reel of the wire's color and gauge has told this machine that it can't supply the wire.
+internal spec fn Rack.has_refused(self, wire: Wire) -> Bool {
+  every slot, reel in @reels {
+    reel.stock != wire.stock or Slots.offer(slot, wire, @lead_in) returned :cannot_supply
+  }
+}
+
 // Where a wire came from. A reel that was pulled gave a lead-in as well.
 internal type Draw = same_reel(Int) | pulled(Int) | no_reel
 
@@ -148,6 +155,8 @@ internal fn Rack.draw(self, edit held: Int?, wire: Wire) -> Draw {
       and @lead_ins_charged() == [(@name_at(slot), Int(@lead_in))]
     :no_reel => @cuts_charged() == [] and @lead_ins_charged() == []
   }
+
+  claim if result is :no_reel { @has_refused(wire) }
 
   if held is some(slot) and Slots.cut(slot, wire, @lead_in) { return :same_reel(slot) }
   slot = @switch_reels(held, wire) else return :no_reel
@@ -169,6 +178,8 @@ fn Rack.switch_reels(self, held: Int?, wire: Wire) -> Int? {
     @cuts_charged() == [] and @lead_ins_charged() == []
   }
 
+  claim if result is none { @has_refused(wire) }
+
   candidates = try @slots_by_stock.get(wire.stock)
   loop {
     invariant @cuts_charged() == [] and @lead_ins_charged() == []
@@ -186,6 +197,10 @@ fn Rack.switch_reels(self, held: Int?, wire: Wire) -> Int? {
 
 // Returns the first free reel that can supply the wire, or else the first that's in use and can.
 fn choose_reel(candidates: [Int], wire: Wire, lead_in: Millimeters) -> (Int, Offer)? {
+  claim if result is none {
+    every slot in candidates { Slots.offer(slot, wire, lead_in) returned :cannot_supply }
+  }
+
   var first_in_use: Int? = none
   for slot in candidates {
     match Slots.offer(slot, wire, lead_in) {

@@ -11,6 +11,10 @@ internal spec fn wires_in(events: [Event]) -> [Wire] {
   })
 }
 
+internal spec fn skips_in(events: [Event]) -> [Wire] {
+  events.flat_map(event => if event.action is :skip(wire) { [wire] } else { [] })
+}
+
 // Each cut's reel and wire.
 internal spec fn cuts_in(events: [Event]) -> [(Name?, Wire)] {
   events.flat_map(event => if event.action is :cut(reel, wire) { [(some(reel), wire)] } else { [] })

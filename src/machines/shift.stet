@@ -8,7 +8,7 @@ import shop/reels { Reel }
 import shop/timeline { Timeline }
 import ./machine { Machine }
 import ./rack { Rack, Slots, slots_for }
-import ./rules { adds_cuts, has_right_applicators, lead_ins_in }
+import ./rules { adds_cuts, has_right_applicators, lead_ins_in, skips_in }
 import ./settings { Settings }
 import ./turns { Agenda, Turns, take_turns }
 
@@ -55,10 +55,14 @@ fn run_machine(number: Int, rack: Rack, batches: [Batch], settings: Settings) ->
   claim adds_cuts([], result.events, rack.cuts_charged())
   claim lead_ins_in(result.events) == rack.lead_ins_charged()
 
+  // A wire is only skipped once every reel of its color and gauge has refused it.
+  claim every wire in skips_in(result.events) { rack.has_refused(wire) }
+
   var machine = Machine(number, settings)
   while Batches.next() is some(index) {
     invariant adds_cuts([], machine.timeline.events, rack.cuts_charged())
     invariant lead_ins_in(machine.timeline.events) == rack.lead_ins_charged()
+    invariant every wire in skips_in(machine.timeline.events) { rack.has_refused(wire) }
 
     machine.run_batch(rack, index, batches[index])
   }
