@@ -4,7 +4,7 @@ import shop/timeline { ApplicatorChange, End, Timeline }
 import shop/wires { Millimeters, Name, Tooling, Wire }
 import ./rack { Rack, put_back }
 import ./rules {
-  adds_cuts, cuts_in, fitted, has_right_applicators, lead_ins_in, skips_in, wires_in,
+  adds_cuts, batches_in, cuts_in, fitted, has_right_applicators, lead_ins_in, skips_in, wires_in,
 }
 import ./settings { Settings }
 import ./turns
@@ -26,6 +26,7 @@ internal fn Machine.new(number: Int, settings: Settings) -> Machine { Machine { 
 internal fn Machine.run_batch(edit self, rack: Rack, index: Int, batch: Batch) {
   // Each of the batch's wires is cut or skipped, once and in order, and no other wire is.
   claim wires_in(@timeline.events) == wires_in(old @timeline.events) + batch.wires
+  claim batches_in(@timeline.events) == batches_in(old @timeline.events) + [index]
   claim adds_cuts(old @timeline.events, @timeline.events, rack.cuts_charged())
   claim lead_ins_in(@timeline.events) == lead_ins_in(old @timeline.events) + rack.lead_ins_charged()
   claim every skipped in skips_in(@timeline.events) {
@@ -56,6 +57,7 @@ fn Machine.make_wire(edit self, rack: Rack, edit held: Int?, wire: Wire) {
   proved require if held is not none { @has_fitted(wire.tooling) }
   claim if held is not none { @has_fitted(wire.tooling) }
   claim wires_in(@timeline.events) == wires_in(old @timeline.events) + [wire]
+  claim batches_in(@timeline.events) == batches_in(old @timeline.events)
   claim cuts_in(@timeline.events) == cuts_in(old @timeline.events) + rack.cuts_charged()
   claim lead_ins_in(@timeline.events) == lead_ins_in(old @timeline.events) + rack.lead_ins_charged()
   claim every skipped in skips_in(@timeline.events) {
@@ -80,6 +82,7 @@ fn Machine.fit(edit self, end: End, to: Name) {
   claim @left == if end is :left { to } else { old @left }
   claim @right == if end is :right { to } else { old @right }
   claim wires_in(@timeline.events) == wires_in(old @timeline.events)
+  claim batches_in(@timeline.events) == batches_in(old @timeline.events)
   claim cuts_in(@timeline.events) == cuts_in(old @timeline.events)
   claim lead_ins_in(@timeline.events) == lead_ins_in(old @timeline.events)
   claim skips_in(@timeline.events) == skips_in(old @timeline.events)
@@ -102,6 +105,7 @@ fn Machine.cut(edit self, reel: Name, wire: Wire) {
   require @has_fitted(wire.tooling)
   proved require @has_fitted(wire.tooling)  // So the check above never fails.
   claim wires_in(@timeline.events) == wires_in(old @timeline.events) + [wire]
+  claim batches_in(@timeline.events) == batches_in(old @timeline.events)
   claim cuts_in(@timeline.events) == cuts_in(old @timeline.events) + [(some(reel), wire)]
   claim lead_ins_in(@timeline.events) == lead_ins_in(old @timeline.events)
   claim skips_in(@timeline.events) == skips_in(old @timeline.events)

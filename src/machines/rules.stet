@@ -1,7 +1,13 @@
 // The words in which claims describe a timeline. They read only its events, as a planner would, and
 // the program never runs them.
+import batching/batches { Batch }
 import shop/timeline { End, Event }
 import shop/wires { Name, Wire }
+
+// The indexes of the batches that these events take.
+internal spec fn batches_in(events: [Event]) -> [Int] {
+  events.flat_map(event => if event.action is :take_batch(index) { [index] } else { [] })
+}
 
 // The wires that these events cut or skip.
 internal spec fn wires_in(events: [Event]) -> [Wire] {
@@ -9,6 +15,12 @@ internal spec fn wires_in(events: [Event]) -> [Wire] {
     :cut(_, wire) | :skip(wire) => [wire]
     else => []
   })
+}
+
+// The wires that are cut or skipped are those of the batches that are taken, once and in order.
+internal spec fn finishes_its_batches(events: [Event], batches: [Batch]) -> Bool {
+  batches_in(events).all(index => 0 <= index < batches.size)
+    and wires_in(events) == batches_in(events).flat_map(index => batches.get(index)?.wires else [])
 }
 
 internal spec fn skips_in(events: [Event]) -> [Wire] {
