@@ -158,6 +158,9 @@ internal fn Rack.draw(self, edit held: Int?, wire: Wire) -> Draw {
 
   claim if result is :no_reel { @has_refused(wire) }
 
+  // A later cut isn't charged for the lead-in, but the reel has to hold it back.
+  claim before Slots.cut(_, _, lead_in) { lead_in == @lead_in }
+
   if held is some(slot) and Slots.cut(slot, wire, @lead_in) { return :same_reel(slot) }
   slot = @switch_reels(held, wire) else return :no_reel
   held = slot

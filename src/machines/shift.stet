@@ -39,6 +39,11 @@ pub fn run_shift(reels: [Reel], batches: [Batch], settings: Settings) -> Outcome
   claim every timeline in result.timelines { has_right_applicators(timeline.events) }
   claim every timeline in result.timelines { finishes_its_batches(timeline.events, batches) }
 
+  // Every machine draws from these reels, and with the lead-in that was set.
+  claim before Rack.draw(rack, _, _) { rack.reels == reels and rack.lead_in == settings.lead_in }
+  claim never uses Slots.pull except [Rack.draw]
+  claim never uses Slots.cut except [Rack.draw]
+
   with Slots = slots_for(reels) { run_machines(reels, batches, settings) }
 }
 
