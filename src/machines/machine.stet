@@ -4,7 +4,8 @@ import shop/timeline { ApplicatorChange, End, Timeline }
 import shop/wires { Millimeters, Name, Tooling, Wire }
 import ./rack { Rack, put_back }
 import ./rules {
-  adds_cuts, batches_in, cuts_in, fitted, has_right_applicators, lead_ins_in, skips_in, wires_in,
+  adds_cuts, batches_in, cuts_in, fitted, has_right_applicators, has_same_work, lead_ins_in,
+  skips_in, wires_in,
 }
 import ./settings { Settings }
 import ./turns
@@ -69,23 +70,29 @@ fn Machine.make_wire(edit self, rack: Rack, edit held: Int?, wire: Wire) {
     :same_reel(slot) => @cut(rack.reel_name(slot), wire)
     :pulled(slot) => {
       reel = rack.reel_name(slot)
-      @timeline.record(:pull_reel(reel), @settings.reel_change.ms())
-      @fit(:left, wire.tooling.left)
-      @fit(:right, wire.tooling.right)
-      @feed_lead_in(reel, rack.lead_in)
+      @set_up(reel, wire.tooling, rack.lead_in)
       @cut(reel, wire)
     }
   }
 }
 
+fn Machine.set_up(edit self, reel: Name, tooling: Tooling, lead_in: Millimeters) {
+  claim @has_fitted(tooling)
+  claim has_same_work(old @timeline.events, @timeline.events)
+  claim lead_ins_in(@timeline.events)
+    == lead_ins_in(old @timeline.events) + [(some(reel), Int(lead_in))]
+
+  @timeline.record(:pull_reel(reel), @settings.reel_change.ms())
+  @fit(:left, tooling.left)
+  @fit(:right, tooling.right)
+  @timeline.record(:feed_lead_in(reel, lead_in), @settings.feed_time(lead_in))
+}
+
 fn Machine.fit(edit self, end: End, to: Name) {
   claim @left == if end is :left { to } else { old @left }
   claim @right == if end is :right { to } else { old @right }
-  claim wires_in(@timeline.events) == wires_in(old @timeline.events)
-  claim batches_in(@timeline.events) == batches_in(old @timeline.events)
-  claim cuts_in(@timeline.events) == cuts_in(old @timeline.events)
+  claim has_same_work(old @timeline.events, @timeline.events)
   claim lead_ins_in(@timeline.events) == lead_ins_in(old @timeline.events)
-  claim skips_in(@timeline.events) == skips_in(old @timeline.events)
 
   edit applicator = if end is :left { @left } else { @right }
   if applicator == to { return }
@@ -95,10 +102,6 @@ fn Machine.fit(edit self, end: End, to: Name) {
 
 fn Machine.has_fitted(self, tooling: Tooling) -> Bool {
   @left == tooling.left and @right == tooling.right
-}
-
-fn Machine.feed_lead_in(edit self, reel: Name, length: Millimeters) {
-  @timeline.record(:feed_lead_in(reel, length), @settings.feed_time(length))
 }
 
 fn Machine.cut(edit self, reel: Name, wire: Wire) {

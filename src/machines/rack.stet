@@ -89,12 +89,13 @@ internal type Rack {
 
 // Each reel is listed under its color and gauge, and under no other.
 spec fn is_index_of(slots_by_stock: Map<Stock, List<Int>>, reels: [Reel]) -> Bool {
-  (every slot, reel in reels {
+  lists_all = every slot, reel in reels {
     slots_by_stock.get(reel.stock) is some(slots) and slots.has(slot)
-  })
-    and every stock, slots in slots_by_stock {
-      every slot in slots { reels.get(slot)?.stock == stock }
-    }
+  }
+
+  lists_all and every stock, slots in slots_by_stock {
+    every slot in slots { reels.get(slot)?.stock == stock }
+  }
 }
 
 internal fn Rack.new(reels: [Reel], lead_in: Millimeters) -> Rack {
@@ -119,24 +120,30 @@ internal fn Rack.reel_name(self, slot: Int) -> Name {
 // The name of the reel in a slot, which is none if there's no such slot.
 spec fn Rack.name_at(self, slot: Int) -> Name? { @reels.get(slot)?.name }
 
-// The lead-ins that the slots have charged this machine for, each with its reel.
+// These two list what the slots have charged for, each with its reel. In a claim, they only see the
+// calls that its own function has made.
 internal spec fn Rack.lead_ins_charged(self) -> [(Name?, Int)] {
-  Slots.pull.calls
-    .filter(call => call.result == true)
-    .map(call => (@name_at(call.args.slot), Int(call.args.lead_in)))
+  pulls = Slots.pull.calls.filter(call => call.result == true)
+  pulls.map(call => (@name_at(call.args.slot), Int(call.args.lead_in)))
 }
 
-// The cuts that the slots have charged this machine for, each with its reel, in no special order.
 internal spec fn Rack.cuts_charged(self) -> [(Name?, Wire)] {
-  Slots.pull.calls
-      .filter(call => call.result == true)
-      .map(call => (@name_at(call.args.slot), call.args.wire))
-    + Slots.cut.calls
-      .filter(call => call.result == true)
-      .map(call => (@name_at(call.args.slot), call.args.wire))
+  pulls = Slots.pull.calls.filter(call => call.result == true)
+  later_cuts = Slots.cut.calls.filter(call => call.result == true)
+  pulls.map(call => (@name_at(call.args.slot), call.args.wire))
+    + later_cuts.map(call => (@name_at(call.args.slot), call.args.wire))
 }
 
-// Each reel of the wire's color and gauge has told this machine that it can't supply the wire.
+// The slots have charged for no cut and no lead-in.
+spec fn Rack.charged_nothing(self) -> Bool { @cuts_charged() == [] and @lead_ins_charged() == [] }
+
+// The slots have charged for one lead-in and this wire, both from the reel in this slot.
+spec fn Rack.charged_a_pull(self, slot: Int, wire: Wire) -> Bool {
+  reel = @name_at(slot)
+  @cuts_charged() == [(reel, wire)] and @lead_ins_charged() == [(reel, Int(@lead_in))]
+}
+
+// Each reel of the wire's color and gauge has answered that it can't supply the wire.
 internal spec fn Rack.has_refused(self, wire: Wire) -> Bool {
   every slot, reel in @reels {
     reel.stock != wire.stock or Slots.offer(slot, wire, @lead_in) returned :cannot_supply
@@ -151,12 +158,9 @@ internal type Draw = same_reel(Int) | pulled(Int) | no_reel
 internal fn Rack.draw(self, edit held: Int?, wire: Wire) -> Draw {
   claim match result {
     :same_reel(slot) => @cuts_charged() == [(@name_at(slot), wire)] and @lead_ins_charged() == []
-    :pulled(slot) => @cuts_charged() == [(@name_at(slot), wire)]
-      and @lead_ins_charged() == [(@name_at(slot), Int(@lead_in))]
-    :no_reel => @cuts_charged() == [] and @lead_ins_charged() == []
+    :pulled(slot) => @charged_a_pull(slot, wire)
+    :no_reel => @charged_nothing() and @has_refused(wire)
   }
-
-  claim if result is :no_reel { @has_refused(wire) }
 
   // A later cut isn't charged for the lead-in, but the reel has to hold it back.
   claim before Slots.cut(_, _, lead_in) { lead_in == @lead_in }
@@ -175,17 +179,14 @@ internal fn put_back(edit held: Int?) {
 // it starts again. A reel that was too short needs no second look, since reels only get shorter.
 fn Rack.switch_reels(self, held: Int?, wire: Wire) -> Int? {
   claim if result is some(slot) {
-    @cuts_charged() == [(@name_at(slot), wire)]
-      and @lead_ins_charged() == [(@name_at(slot), Int(@lead_in))]
+    @charged_a_pull(slot, wire)
   } else {
-    @cuts_charged() == [] and @lead_ins_charged() == []
+    @charged_nothing() and @has_refused(wire)
   }
-
-  claim if result is none { @has_refused(wire) }
 
   candidates = try @slots_by_stock.get(wire.stock)
   loop {
-    invariant @cuts_charged() == [] and @lead_ins_charged() == []
+    invariant @charged_nothing()
 
     (chosen, offer) = try choose_reel(candidates, wire, @lead_in)
     previous = held else chosen

@@ -39,6 +39,14 @@ internal spec fn adds_cuts(before: [Event], after: [Event], cuts: [(Name?, Wire)
   }
 }
 
+// No batch is taken, and no wire is cut or skipped, from `before` to `after`.
+internal spec fn has_same_work(before: [Event], after: [Event]) -> Bool {
+  batches_in(after) == batches_in(before)
+    and wires_in(after) == wires_in(before)
+    and cuts_in(after) == cuts_in(before)
+    and skips_in(after) == skips_in(before)
+}
+
 // Each lead-in's reel and length.
 internal spec fn lead_ins_in(events: [Event]) -> [(Name?, Int)] {
   events.flat_map(event => {
