@@ -9,6 +9,7 @@ import loading/sheets { InvalidSheet, read_reels, read_wires }
 import machines/settings { Positive, Settings, WorkTime }
 import machines/shift { run_shift }
 import reporting/report { report }
+import shop/timeline { skips_in }
 import shop/wires { Millimeters }
 
 // Batches a day's wire orders, and simulates cutting them on machines that share a rack of reels.
@@ -46,6 +47,15 @@ fn load<T: Owned>(file: cli.File, parse: fn(Str) -> T fails InvalidSheet) -> T {
 
 // Returns whether every wire was cut.
 fn dispatch(options: Options) -> Bool {
+  claim if succeeds {
+    last run_shift returned outcome
+      and result == outcome.timelines.all(timeline => skips_in(timeline.events).is_empty())
+  }
+
+  // Neither the time of day nor chance can change the report.
+  claim never uses Clock
+  claim never uses Random
+
   reels = load(options.reels, read_reels)
   batches = make_batches(load(options.orders, read_wires))
   outcome = run_shift(reels, batches, options.settings())
@@ -61,6 +71,9 @@ fn report_error(exit_code: u8, message: Str) -> u8 {
 }
 
 fn main() -> u8 {
+  claim if dispatch returned true { result == 0 }
+  claim if dispatch returned false { result == 1 }
+
   options = cli.read<Options>("reelcut") catch e { return cli.report(e) }
   is_complete = dispatch(options) catch failure {
     return match failure {

@@ -1,11 +1,11 @@
 // One cutting machine, which works through a batch and keeps its own timeline.
 import batching/batches { Batch }
-import shop/timeline { ApplicatorChange, End, Timeline }
+import shop/timeline { ApplicatorChange, End, Timeline, skips_in }
 import shop/wires { Millimeters, Name, Tooling, Wire }
 import ./rack { Rack, put_back }
 import ./rules {
   adds_cuts, batches_in, cuts_in, fitted, has_right_applicators, has_same_work, lead_ins_in,
-  skips_in, wires_in,
+  wires_in,
 }
 import ./settings { Settings }
 import ./turns

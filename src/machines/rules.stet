@@ -1,7 +1,7 @@
 // The words in which claims describe a timeline. They read only its events, as a planner would, and
 // the program never runs them.
 import batching/batches { Batch }
-import shop/timeline { End, Event }
+import shop/timeline { End, Event, skips_in }
 import shop/wires { Name, Wire }
 
 // The indexes of the batches that these events take.
@@ -21,10 +21,6 @@ internal spec fn wires_in(events: [Event]) -> [Wire] {
 internal spec fn finishes_its_batches(events: [Event], batches: [Batch]) -> Bool {
   batches_in(events).all(index => 0 <= index < batches.size)
     and wires_in(events) == batches_in(events).flat_map(index => batches.get(index)?.wires else [])
-}
-
-internal spec fn skips_in(events: [Event]) -> [Wire] {
-  events.flat_map(event => if event.action is :skip(wire) { [wire] } else { [] })
 }
 
 // Each cut's reel and wire.

@@ -5,12 +5,10 @@ import tasks
 import batching/batches { Batch }
 import shop/outcome { Outcome }
 import shop/reels { Reel }
-import shop/timeline { Timeline }
+import shop/timeline { Timeline, skips_in }
 import ./machine { Machine }
 import ./rack { Rack, Slots, slots_for }
-import ./rules {
-  adds_cuts, batches_in, finishes_its_batches, has_right_applicators, lead_ins_in, skips_in,
-}
+import ./rules { adds_cuts, batches_in, finishes_its_batches, has_right_applicators, lead_ins_in }
 import ./settings { Settings }
 import ./turns { Agenda, Turns, take_turns }
 

@@ -1,7 +1,7 @@
 pub module
 
 import ./reels { Reel }
-import ./timeline { Timeline }
+import ./timeline { Timeline, skips_in }
 import ./wires { Wire }
 
 // How a shift went. Only the first machines have timelines if there were fewer batches than
@@ -10,6 +10,8 @@ pub data Outcome { machines: Int, timelines: List<Timeline>, reels: List<Reel> }
 
 // Returns the wires that no reel could supply.
 pub fn Outcome.unsupplied(self) -> List<Wire> {
+  claim result == @timelines.flat_map(timeline => skips_in(timeline.events))
+
   var skipped = List<Wire>()
   for timeline in @timelines {
     for event in timeline.events {

@@ -30,3 +30,8 @@ pub fn Timeline.record(edit self, take action: Action, duration: Milliseconds) {
   @events.push(Event { at: @end, action })
   @end += duration
 }
+
+// The wires that these events skip.
+pub spec fn skips_in(events: [Event]) -> [Wire] {
+  events.flat_map(event => if event.action is :skip(wire) { [wire] } else { [] })
+}
