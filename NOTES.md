@@ -26,4 +26,4 @@
 - Machines start with no applicators, and fitting the first ones counts as a change. Only an end that differs is changed, and only once a reel has been pulled for the batch. There are enough applicators for every machine.
 - Times are whole milliseconds, and a feed's time is rounded up.
 - "Not supplied" is sorted by the order's name, byte by byte, and then by the wire's number. A wire is "not in the rack" unless some reel, even an empty one, has both its color and its gauge.
-- "Applicator changes" is sorted by time, and then by machine.
+- "Applicator changes" is sorted by time, and then by machine. "Reels" has every reel, in the file's order.

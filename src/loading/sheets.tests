@@ -32,6 +32,28 @@ test "wires are numbered within their order, and equal rows are separate wires" 
   }
 }
 
+test "names are kept as they're written, and reels in the file's order" {
+  expect read_reels("{reel_header}r1,Red,0.50,5\nR2,red,0.5,0\nR1,RED,AWG20,9") == [
+    Reel("r1", Stock { color: "Red", gauge: "0.50" }, 5),
+    Reel("R2", Stock { color: "red", gauge: "0.5" }, 0),
+    Reel("R1", Stock { color: "RED", gauge: "AWG20" }, 9),
+  ]
+
+  wires = read_wires("{wire_header}h1,Red,0.50,9,Pin,pin\nH1,red,AWG20,9,pin,Pin")
+  expect wires.map(wire => "{wire.order}#{wire.number}") == ["h1#1", "H1#1"]
+  expect wires.map(wire => "{wire.stock.color} {wire.stock.gauge}") == ["Red 0.50", "red AWG20"]
+  expect wires.map(wire => "{wire.tooling.left}/{wire.tooling.right}") == ["Pin/pin", "pin/Pin"]
+}
+
+test "spaces are dropped inside quotes too, and a spreadsheet's byte-order mark is skipped" {
+  expect read_reels("\u{feff}{reel_header}\"R1 \",\" red\",0.5,5")
+    == [Reel("R1", Stock { color: "red", gauge: "0.5" }, 5)]
+}
+
+test "a column named quantity doesn't repeat a wire" {
+  expect read_wires("quantity,{wire_header}3,H1,red,0.5,90,A,B").size == 1
+}
+
 test "a header alone is an empty list" {
   expect read_wires(wire_header).is_empty() and read_reels(reel_header).is_empty()
 }
@@ -54,6 +76,18 @@ test "a missing column or cell is refused" {
   expect wire_problem("") == "order: there's no column with this name, on line 1"
   expect wire_problem("{wire_header}H1,red,0.5,5,A")
     == "a row has a different number of cells than the header, on line 2"
+}
+
+test "every column of the orders is required" {
+  column = each("order", "color", "gauge", "length_mm", "left_applicator", "right_applicator")
+  expect wire_problem("{wire_header.replace(column, "other")}H1,red,0.5,5,A,B")
+    == "{column}: there's no column with this name (no field matches 'other'), on line 1"
+}
+
+test "every column of the reels is required" {
+  column = each("reel", "color", "gauge", "length_mm")
+  expect reel_problem("{reel_header.replace(column, "other")}R1,red,0.5,5")
+    == "{column}: there's no column with this name (no field matches 'other'), on line 1"
 }
 
 test "a reel can't be negative, or be listed twice" {

@@ -1,6 +1,6 @@
 import batching/batches { make_batches }
 import shop/samples { SampleReel, SampleWire, reels_of, wires_of }
-import shop/timeline { ApplicatorChange, Event }
+import shop/timeline { ApplicatorChange, End, Event }
 import shop/wires { Wire }
 
 test "an empty shift still has every section" {
@@ -134,4 +134,33 @@ test "a wire is in the rack only if one reel has both its color and its gauge, e
     "H1 #3 blue thin 5 not in the rack",
     "H1 #4 blue thick 5 no reel has enough left",
   ]
+}
+
+fn fitting_at(times: [Milliseconds], end: End) -> Timeline {
+  change = ApplicatorChange { end, from: none, to: "ring" }
+  Timeline { events: times.map(at => Event { at, action: :change_applicator(change) }) }
+}
+
+test "applicator changes are listed by time, and then by machine" {
+  timelines = [fitting_at([0, 36_000_000], :right), fitting_at([0, 7_200_000], :left)]
+  text = report(Outcome { machines: 2, timelines, reels: [] }, [])
+  expect rows_of(text, "Applicator changes") == [
+    "0:00:00.000 1 right - ring",
+    "0:00:00.000 2 left - ring",
+    "2:00:00.000 2 left - ring",
+    "10:00:00.000 1 right - ring",
+  ]
+}
+
+test "every reel is listed in the rack's order, even if it's empty or unused" {
+  reels = reels_of([SampleReel { length: 0 }, SampleReel { length: 9 }]).reversed()
+  text = report(Outcome { machines: 1, timelines: [], reels }, [])
+  expect rows_of(text, "Reels (mm)") == ["R2 red thin 9 0 0 9", "R1 red thin 0 0 0 0"]
+}
+
+test "the summary's counts have commas" {
+  wires = wires_of(List.filled(1000, SampleWire { length: 1 }))
+  timeline = Timeline { events: wires.map(wire => Event { at: 0, action: :cut("R1", wire) }) }
+  text = report(Outcome { machines: 1, timelines: [timeline], reels: [] }, make_batches(wires))
+  expect text.ends_with("\nCut 1,000 of 1,000 wires in 1 batch, in 0:00:00.000.\n")
 }
