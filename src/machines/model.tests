@@ -1,9 +1,10 @@
 // Compares a shift with a slow, obvious model, which has no tasks, locks or clock, and calls none
 // of the program's code.
+import random
 import batching/batches { Batch, make_batches }
 import shop/reels { Reel }
 import shop/samples { SampleReel, SampleWire, reels_of, wires_of }
-import shop/wires { Name, Wire }
+import shop/wires { Name, Stock, Tooling, Wire }
 import ./settings { Settings }
 import ./shift { run_shift }
 
@@ -69,6 +70,25 @@ fn Model.make_next_wire(edit self, number: Int, reels: [Reel], settings: Setting
   machine.now += (wire.length * 1000).ceil_div(settings.feed_speed) + settings.cut_time.ms()
 }
 
+fn expect_as_model(reels: [Reel], batches: [Batch], settings: Settings) {
+  outcome = run_shift(reels, batches, settings)
+  model = run_model(reels, batches, settings)
+  expect outcome.reels.map(reel => Int(reel.remaining)) == model.remaining
+  for number, machine in model.machines {
+    timeline = outcome.timelines.get(number) else {
+      expect machine.cuts.is_empty()
+      continue
+    }
+
+    var cuts = List<Cut>()
+    for event in timeline.events {
+      if event.action is :cut(reel, wire) { cuts.push((event.at, reel, wire.number)) }
+    }
+
+    expect cuts == machine.cuts and timeline.end == machine.now
+  }
+}
+
 test "a shift makes the model's cuts, from the same reels and at the same times" (
   reel_samples: List<SampleReel>,
   wire_samples: List<SampleWire>,
@@ -95,20 +115,32 @@ test "a shift makes the model's cuts, from the same reels and at the same times"
     applicator_change: times[2] * 1ms,
   }
 
-  outcome = run_shift(reels, batches, settings)
-  model = run_model(reels, batches, settings)
-  expect outcome.reels.map(reel => Int(reel.remaining)) == model.remaining
-  for number, machine in model.machines {
-    timeline = outcome.timelines.get(number) else {
-      expect machine.cuts.is_empty()
-      continue
-    }
+  expect_as_model(reels, batches, settings)
+}
 
-    var cuts = List<Cut>()
-    for event in timeline.events {
-      if event.action is :cut(reel, wire) { cuts.push((event.at, reel, wire.number)) }
-    }
+// Generated lists are short, and the samples' lengths and times are tiny.
+test "so does a day in a real shop, with a dozen machines and reels that run out" (seed: u8) {
+  var rng = random.new(seed)
+  reels = List.filled_by(30, index => {
+    Reel("R{index}", Stock { color: "c{rng.below(3)}", gauge: "0.5" }, rng.below(30_000))
+  })
 
-    expect cuts == machine.cuts and timeline.end == machine.now
+  wires = List.filled_by(300, index => Wire {
+    order: "H1",
+    number: index + 1,
+    stock: Stock { color: "c{rng.below(3)}", gauge: "0.5" },
+    tooling: Tooling { left: "A{rng.below(3)}", right: "A{rng.below(3)}" },
+    length: 1 + rng.below(5000),
+  })
+
+  settings = Settings {
+    machines: 12,
+    lead_in: 150,
+    feed_speed: 1300,
+    cut_time: 500ms,
+    reel_change: 45s,
+    applicator_change: 2m,
   }
+
+  expect_as_model(reels, make_batches(wires), settings)
 }

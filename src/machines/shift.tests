@@ -28,17 +28,24 @@ fn actions_of(outcome: Outcome) -> List<Action> {
 fn audit(outcome: Outcome, reels: [Reel], wires: [Wire], lead_in: Int) {
   var remaining = Map.of(reels, reel => (reel.name, Int(reel.start))), seen = List<Wire>()
   for timeline in outcome.timelines {
-    var left: Name? = none, right: Name? = none, fed: Name? = none
+    var left: Name? = none, right: Name? = none, pulled: Name? = none, fed: Name? = none
     for event in timeline.events {
       match event.action {
-        :take_batch(_) | :pull_reel(_) => fed = none
+        :take_batch(_) => {
+          pulled = none
+          fed = none
+        }
+        :pull_reel(reel) => {
+          pulled = reel
+          fed = none
+        }
         :change_applicator(change) => {
           edit fitted = if change.end is :left { left } else { right }
           expect change.from == fitted and change.to != fitted
           fitted = change.to
         }
         :feed_lead_in(reel, length) => {
-          expect length == lead_in
+          expect length == lead_in and pulled == reel and fed is none
           remaining[reel] -= length
           fed = reel
         }
@@ -57,6 +64,13 @@ fn audit(outcome: Outcome, reels: [Reel], wires: [Wire], lead_in: Int) {
         }
       }
     }
+  }
+
+  // The reels' totals of lead-ins are the timelines', and so their totals of cuts are too.
+  for reel in outcome.reels {
+    fed = actions_of(outcome)
+      .count(action => action is :feed_lead_in(name, _) and name == reel.name)
+    expect reel.in_lead_ins == fed * lead_in
   }
 
   expect seen.sorted_by(wire => wire.number) == wires
@@ -136,4 +150,19 @@ test "in any order of tasks, the reels add up at each step and the outcome is th
   audit(outcome, reels, wires, 2)
   expect outcome == run_shift(reels, batches, settings)
   expect actions_of(outcome).any(action => action is :skip(_))
+}
+
+test "no shift's outcome depends on the order of tasks" (
+  reel_samples: List<SampleReel>,
+  wire_samples: List<SampleWire>,
+  sample: SampleSettings,
+) {
+  (reels, batches) = (reels_of(reel_samples), make_batches(wires_of(wire_samples)))
+  outcome = simulate(only: [], () => run_shift(reels, batches, sample.settings()))
+  expect outcome == run_shift(reels, batches, sample.settings())
+
+  // No proof adds up the work of several tasks.
+  taken = actions_of(outcome)
+    .filter_map(action => if action is :take_batch(index) { index } else { none })
+  expect taken.sorted() == List.filled_by(batches.size, index => index)
 }
