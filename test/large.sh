@@ -1,8 +1,48 @@
 #!/bin/sh
-# Runs shifts far larger than a real day's, and audits each report from its text alone.
+# Runs shifts far larger than a real day's, and audits each report from its text and the files.
 set -eu
 
 lead_in=150
+
+# Follows each machine's timeline, and holds every wire in it against its row in the files. Takes
+# the number of machines, all of which have to get work.
+audit_wires() {
+  awk -v machines="$1" '
+    function refuse(why) { print why ": " $0; failed = 1; exit 1 }
+    FILENAME != "report" && FNR == 1 { next }
+    FILENAME == "reels.csv" { split($0, cell, ","); reel_color[cell[1]] = cell[2]; next }
+    FILENAME == "orders.csv" {
+      split($0, cell, ",")
+      wire = cell[1] "#" (++numbers[cell[1]]) ","
+      color[wire] = cell[2]; length_of[wire] = cell[4]; tooling[wire] = cell[5] "/" cell[6]
+      kind = cell[2] " " tooling[wire]
+      if (!kinds[kind]++) batches++
+      next
+    }
+    /^[A-Z]/ { section = $1 }
+    $1 == "Machine" { worked++; fitted["left"] = fitted["right"] = ""; next }
+    section != "Machine" { next }
+    $2 == "take" {
+      batch = $8 " " $11 "/" $13
+      if (is_taken[batch]++) refuse("a batch is taken twice")
+      taken++; fed = ""
+    }
+    $2 == "fit" || $2 == "change" {
+      if (fitted[$3] != ($2 == "fit" ? "" : $6)) refuse("that applicator was not on")
+      fitted[$3] = $NF
+    }
+    $2 == "feed" { fed = $9 }
+    $2 == "cut" || $2 == "skip" {
+      wire = $3 $4
+      if ($5 != length_of[wire] || color[wire] " " tooling[wire] != batch) refuse("not as ordered")
+    }
+    $2 == "cut" {
+      if (fitted["left"] "/" fitted["right"] != tooling[wire]) refuse("the wrong applicators")
+      if ($8 != fed || reel_color[$8] != color[wire]) refuse("the wrong reel")
+    }
+    END { if (!failed && (worked != machines || taken != batches)) refuse("wrong counts") }
+  ' reels.csv orders.csv report
+}
 
 # Takes the numbers of wires, reels, colors and machines, and each reel's length.
 check_shift() {
@@ -22,6 +62,10 @@ check_shift() {
   timeout 50 "$PROGRAM" reels.csv orders.csv --machines "$4" --lead-in $lead_in > report || code=$?
   [ $code = 1 ] || { echo "$*: expected exit code 1, but got $code"; exit 1; }
 
+  # A second run gives the same report.
+  timeout 50 "$PROGRAM" reels.csv orders.csv --machines "$4" --lead-in $lead_in | cmp - report
+
+  audit_wires "$4"
   awk -v wires="$1" -v reels="$2" -v size="$5" -v lead_in=$lead_in '
     function refuse(why) { print why ": " $0; failed = 1; exit 1 }
     /^[A-Z]/ { section = $1; next }
