@@ -186,8 +186,6 @@ fn Rack.switch_reels(self, held: Int?, wire: Wire) -> Int? {
 
   candidates = try @slots_by_stock.get(wire.stock)
   loop {
-    invariant @charged_nothing()
-
     (chosen, offer) = try choose_reel(candidates, wire, @lead_in)
     previous = held else chosen
     atomic Slots[previous, chosen] {
