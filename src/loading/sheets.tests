@@ -78,14 +78,22 @@ test "a missing column or cell is refused" {
     == "a row has a different number of cells than the header, on line 2"
 }
 
+fn without_column(header: Str, column: Str) -> Text {
+  header.trim().split(',').filter(name => name != column).join(",")
+}
+
 test "every column of the orders is required" {
   column = each("order", "color", "gauge", "length_mm", "left_applicator", "right_applicator")
+  expect wire_problem("{without_column(wire_header, column)}\n1,1,1,1,1")
+    == "{column}: there's no column with this name, on line 1"
   expect wire_problem("{wire_header.replace(column, "other")}H1,red,0.5,5,A,B")
     == "{column}: there's no column with this name (no field matches 'other'), on line 1"
 }
 
 test "every column of the reels is required" {
   column = each("reel", "color", "gauge", "length_mm")
+  expect reel_problem("{without_column(reel_header, column)}\n1,1,1")
+    == "{column}: there's no column with this name, on line 1"
   expect reel_problem("{reel_header.replace(column, "other")}R1,red,0.5,5")
     == "{column}: there's no column with this name (no field matches 'other'), on line 1"
 }
