@@ -98,6 +98,24 @@ test "every column of the reels is required" {
     == "{column}: there's no column with this name (no field matches 'other'), on line 1"
 }
 
+// A file of one row, in which that column's cell is empty and the others are 1.
+fn with_empty_cell(header: Str, column: Str) -> Text {
+  cells = header.trim().split(',').map(name => if name == column { "" } else { "1" })
+  "{header}{cells.join(",")}"
+}
+
+test "an empty cell is refused, and never filled in" {
+  name = each("order", "color", "gauge", "left_applicator", "right_applicator")
+  expect wire_problem(with_empty_cell(wire_header, name)) == "{name}: can't be blank, on line 2"
+
+  label = each("reel", "color", "gauge")
+  expect reel_problem(with_empty_cell(reel_header, label)) == "{label}: can't be blank, on line 2"
+
+  no_length = "length_mm: is empty, but must be a whole number, on line 2"
+  expect wire_problem(with_empty_cell(wire_header, "length_mm")) == no_length
+  expect reel_problem(with_empty_cell(reel_header, "length_mm")) == no_length
+}
+
 test "a reel can't be negative, or be listed twice" {
   expect reel_problem("{reel_header}R1,red,1,-1") == "length_mm: can't be negative, on line 2"
   expect reel_problem("{reel_header}R1,red,1,5\nR1,blue,1,5") == "reel R1 is listed twice"
