@@ -45,17 +45,36 @@ Here is part of the example's report. `dash #3` is the third wire of the order d
 It exits with 0 if every wire was cut, 1 if some weren't supplied (as in the example), 2 for a bad file or option, and 3 if the report couldn't be written. It changes no file. NOTES.md has the finer rules.
 
 ## What's proved
-- A reel gives a cut exactly when it has the wire's color and gauge, and its remaining length minus the lead-in covers the wire. It's then charged just that length, plus the lead-in if the cut follows a pull. A refused cut changes nothing.
-- A reel's starting length always equals its total of cuts, its total of lead-ins and its remaining length.
-- Batching puts every wire in exactly one batch. A batch holds just the ordered wires of its color, gauge and applicator pair, as often as they were ordered.
-- A machine that finishes a batch has recorded each of its wires once, as cut or as skipped, and no other wire.
+**Reels**
+- A reel gives a cut exactly when it has the wire's color and gauge, and its remaining length minus the lead-in covers the wire. It's then charged just that length, plus the lead-in if the cut follows a pull. A refused cut changes nothing. The lead-in is the one that the shift was set to.
+- A reel's starting length always equals its total of cuts, its total of lead-ins and its remaining length. Nothing that a machine asks of the rack makes a reel longer.
 
-## What's checked as it runs
-- A machine has a wire's applicators fitted at every cut.
+**Batches**
+- Batching puts every wire in exactly one batch. A batch holds just the ordered wires of its color, gauge and applicator pair, as often as they were ordered.
+- The queue of batches never gives one out twice, and only says that it's empty once it has given out them all.
+
+**Each machine's timeline**
+- It shows just the batches that the queue gave that machine, which only stops when the queue is empty.
+- It has each wire of those batches once and in order, as cut or as skipped, and no other wire.
+- Its cuts and lead-ins are exactly those that the rack charged that machine for: the same reels, wires and lengths.
+- It skips a wire only if every reel of the wire's color and gauge has refused it. A reel refuses only what it can't cover.
+- The applicator changes that it shows before a cut leave that wire's applicators fitted. Each change takes off the applicator that was on, and puts on a different one.
+
+**The command**
+- The wires that are passed to the report as not supplied are just those that the timelines skip. Once the report is written, the exit code is 0 if there are none, and otherwise 1.
+- Reading the files, planning and writing the report use neither the time of day nor random numbers.
+
+## Where the proofs stop
+They follow one machine, and one call of a reel or of the queue, at a time. The prover can't add up what several tasks do to a value that they share, so it isn't proved that all the machines use one queue and one set of reels, or that the report's reels are those. That leaves three facts about a whole shift that follow from the list above, but are themselves only tested:
+- Each batch is in just one timeline, so each ordered wire is cut or skipped once.
+- A reel's totals in the report are the sums of its cuts and lead-ins in all the timelines.
+- No reel's leftover could supply a wire that was skipped.
+
+The proofs end at the timelines, before they're turned into text. They don't say that a shift finishes, or that it never panics. They take it from Stet that each call of a reel or of the queue is one step.
 
 ## What's only tested
+- The three facts above, on generated shifts and in the reports of large ones.
 - Machines that race for one reel never get the same length, and the reels add up at every step.
-- The cuts and lead-ins in the timelines are those that the reels were charged for.
-- Each batch goes to one machine, and a wire is skipped only if no reel could supply it.
-- The choice of reels and the times, which are compared with a plain model, and don't depend on the order in which tasks run.
-- Reading the files and writing the report. A script audits the report of a shift with 200,000 wires. A million wires take about 3 s and 800 MB.
+- A machine pulls a reel and feeds a lead-in from it before it cuts from it.
+- The choice of reels and the times, which are compared with a plain model, and don't depend on the order in which tasks run. So the same files and options give the same report.
+- The order of the batches, the options and their defaults, reading the files and writing the report. A script audits the report of a shift with 200,000 wires against its files. A million wires take about 3 s and 800 MB.
