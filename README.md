@@ -65,7 +65,7 @@ It exits with 0 if every wire was cut, 1 if some weren't supplied (as in the exa
 - Reading the files, planning and writing the report use neither the time of day nor random numbers.
 
 ## Where the proofs stop
-They follow one machine, and one call of a reel or of the queue, at a time. The prover can't add up what several tasks do to a value that they share, so it isn't proved that all the machines use one queue and one set of reels, or that the report's reels are those. That leaves three facts about a whole shift that follow from the list above, but are themselves only tested:
+They follow one machine, and one call of a reel or of the queue, at a time. The prover can't add up what several tasks do to a value that they share, so it isn't proved that all the machines are handed one queue with every batch in it, and one rack with the file's reels, or that the report's reels are that rack's. That leaves three facts about a whole shift that follow from the list above, but are themselves only tested:
 - Each batch is in just one timeline, so each ordered wire is cut or skipped once.
 - A reel's totals in the report are the sums of its cuts and lead-ins in all the timelines.
 - No reel's leftover could supply a wire that was skipped.
