@@ -120,3 +120,13 @@ test "a reader that goes away ends the tool with 141" with scenarios {
     expect process.wait_for_exit(1m) == 141
   })
 }
+
+test "a wire is cut from a reel whose color and gauge read the same as its own" with scenarios {
+  stock = each("grün\u{a0},20 AWG", "grün,20\u{a0}AWG", "gru\u{308}n,20 AWG")
+  with_tool(() => {
+    write_file("reels", "reel,color,gauge,length_mm\nR1,grün,20 AWG,3000\n")
+    write_file("orders", "{order_header}H1,{stock},1000,A,B\n")
+    result = run_command("reels orders")
+    expect result.exit_code == 0 and result.stdout.contains("cut H1 #1, 1000 mm from R1\n")
+  })
+}

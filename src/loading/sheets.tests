@@ -121,6 +121,10 @@ test "a reel can't be negative, or be listed twice" {
   expect reel_problem("{reel_header}R1,red,1,5\nR1,blue,1,5") == "reel R1 is listed twice"
 }
 
+test "a no-break space doesn't hide a reel that's listed twice" {
+  expect reel_problem("{reel_header}R1,red,1,5\nR1\u{a0},red,1,5") == "reel R1 is listed twice"
+}
+
 test "a damaged file is read or refused, and never panics" (position: u16, new_byte: u8?) {
   var input = copy "{wire_header}H1,\"red\",0.5,90,A,B\nH1,red,0.5,9,A,B\n".bytes
   index = Int(position) % input.size
