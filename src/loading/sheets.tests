@@ -1,3 +1,5 @@
+import unicode
+
 const reel_header = "reel,color,gauge,length_mm\n"
 const wire_header = "order,color,gauge,length_mm,left_applicator,right_applicator\n"
 
@@ -123,6 +125,33 @@ test "a reel can't be negative, or be listed twice" {
 
 test "a no-break space doesn't hide a reel that's listed twice" {
   expect reel_problem("{reel_header}R1,red,1,5\nR1\u{a0},red,1,5") == "reel R1 is listed twice"
+}
+
+// Every character that counts as blank and may be in a name.
+fn spaces() -> List<Char> {
+  chars = List.filled_by(0x10000, code => code).filter_map(code => Char.of(u32(code)))
+  chars.filter(char => "{char}".is_blank() and not char.is_unsafe_to_print())
+}
+
+// Both files are read the same whichever of these fills their names' cells.
+fn expect_one_name(a: Str, b: Str) {
+  expect read_reels("{reel_header}{a},{a},{a},5") == read_reels("{reel_header}{b},{b},{b},5")
+  expect read_wires("{wire_header}{a},{a},{a},5,{a},{a}\n{b},{b},{b},5,{b},{b}")
+    == read_wires(wire_header + "{b},{b},{b},5,{b},{b}\n".repeat(2))
+}
+
+test "every kind of space is dropped around a name, and one with width is a plain space inside it" {
+  for space in spaces() {
+    expect_one_name("{space}a b", "a b")
+    expect_one_name("a b{space} {space}", "a b")
+    if space.is_space() { expect_one_name("a{space}b", "a b") }
+  }
+}
+
+test "a name is the same however its accents are stored" (text: Text) {
+  name = "é{text}ệ".replace("\"", "").replace(",", "")
+  if name.chars.any(char => char.is_unsafe_to_print()) { return }
+  expect_one_name(unicode.nfd(name), unicode.nfc(name))
 }
 
 test "a damaged file is read or refused, and never panics" (position: u16, new_byte: u8?) {

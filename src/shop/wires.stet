@@ -1,10 +1,21 @@
 // What a planner orders.
 pub module
 
-// The name of an order, a reel, a color, a gauge or an applicator.
+import unicode
+
+// The name of an order, a reel, a color, a gauge or an applicator. Names are compared byte by byte,
+// so there's just one way to store each.
 pub type Name = Text
   where not it.is_blank(), "can't be blank",
-    not it.chars.any(char => char.is_unsafe_to_print()), "can't have control characters"
+    not it.chars.any(char => char.is_unsafe_to_print()), "can't have control characters",
+    unicode.trim_where(it, is_blank).size == it.size, "can't begin or end with a space",
+    it.chars.all(char => char == ' ' or not char.is_space()), "can only have plain spaces",
+    it.is_ascii() or it == unicode.nfc(it), "must have its accents composed"
+
+// Any kind of space, even one with no width.
+fn is_blank(char: Char) -> Bool {
+  char.is_space() or char is '\u{200b}'..='\u{200d}' | '\u{2060}' | '\u{feff}'
+}
 
 pub type Millimeters = Int where it >= 0, "can't be negative"
 pub type WireLength = Int where it >= 1, "must be at least 1"
