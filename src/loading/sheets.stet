@@ -3,20 +3,20 @@ pub module
 
 import csv
 import shop/reels { Reel }
-import shop/wires { Millimeters, Name, Stock, Tooling, Wire, WireLength }
+import shop/wires { Label, Millimeters, Name, Stock, Tooling, Wire, WireLength, to_name }
 
 // The message says where the mistake is, and what it is.
 pub data InvalidSheet { message: Text }
 
-data ReelRow { reel: Name, color: Name, gauge: Name, length_mm: Millimeters }
+data ReelRow { reel: Label, color: Label, gauge: Label, length_mm: Millimeters }
 
 data WireRow {
-  order: Name,
-  color: Name,
-  gauge: Name,
+  order: Label,
+  color: Label,
+  gauge: Label,
   length_mm: WireLength,
-  left_applicator: Name,
-  right_applicator: Name,
+  left_applicator: Label,
+  right_applicator: Label,
 }
 
 ReelRow is csv.Csv
@@ -24,12 +24,11 @@ WireRow is csv.Csv
 
 pub fn read_reels(text: Str) -> List<Reel> fails InvalidSheet {
   var names = Set<Name>(), reels = List<Reel>()
-  for row in take read_rows<ReelRow>(text) {
-    if not names.add(row.reel) {
-      fail InvalidSheet { message: "reel {row.reel} is listed twice" }
-    }
-
-    reels.push(Reel(row.reel, Stock { color: row.color, gauge: row.gauge }, row.length_mm))
+  for row in read_rows<ReelRow>(text) {
+    name = to_name(row.reel)
+    if not names.add(name) { fail InvalidSheet { message: "reel {name} is listed twice" } }
+    stock = Stock { color: to_name(row.color), gauge: to_name(row.gauge) }
+    reels.push(Reel(name, stock, row.length_mm))
   }
 
   reels
@@ -38,14 +37,15 @@ pub fn read_reels(text: Str) -> List<Reel> fails InvalidSheet {
 // Each row is one wire. An order's rows needn't be next to each other.
 pub fn read_wires(text: Str) -> List<Wire> fails InvalidSheet {
   var counts = Map<Name, Int>(), wires = List<Wire>()
-  for row in take read_rows<WireRow>(text) {
-    edit count = counts.get_or_insert(row.order, 0)
+  for row in read_rows<WireRow>(text) {
+    order = to_name(row.order)
+    edit count = counts.get_or_insert(order, 0)
     count += 1
     wires.push(Wire {
-      order: row.order,
+      order,
       number: count,
-      stock: Stock { color: row.color, gauge: row.gauge },
-      tooling: Tooling { left: row.left_applicator, right: row.right_applicator },
+      stock: Stock { color: to_name(row.color), gauge: to_name(row.gauge) },
+      tooling: Tooling { left: to_name(row.left_applicator), right: to_name(row.right_applicator) },
       length: row.length_mm,
     })
   }

@@ -3,14 +3,27 @@ pub module
 
 import unicode
 
+// A name as somebody wrote it.
+pub type Label = Text
+  where not it.is_blank(), "can't be blank",
+    not it.chars.any(char => char.is_unsafe_to_print()), "can't have control characters"
+
 // The name of an order, a reel, a color, a gauge or an applicator. Names are compared byte by byte,
 // so there's just one way to store each.
-pub type Name = Text
-  where not it.is_blank(), "can't be blank",
-    not it.chars.any(char => char.is_unsafe_to_print()), "can't have control characters",
-    unicode.trim_where(it, is_blank).size == it.size, "can't begin or end with a space",
-    it.chars.all(char => char == ' ' or not char.is_space()), "can only have plain spaces",
-    it.is_ascii() or it == unicode.nfc(it), "must have its accents composed"
+pub type Name = Label
+  where unicode.trim_where(it, is_blank).size == it.size,
+    it.chars.all(char => char == ' ' or not char.is_space()),
+    it == unicode.nfc(it)
+
+// Drops the spaces around a label, makes those inside it plain, and joins accents to their letters.
+pub fn to_name(label: Label) -> Name {
+  var spaced = ""
+  for char in unicode.trim_where(label, is_blank).chars {
+    spaced.push_char(if char.is_space() { ' ' } else { char })
+  }
+
+  Name.of(unicode.nfc(spaced)) else panic("composing accents adds no space or control character")
+}
 
 // Any kind of space, even one with no width.
 fn is_blank(char: Char) -> Bool {
