@@ -56,6 +56,10 @@ test "a column named quantity doesn't repeat a wire" {
   expect read_wires("quantity,{wire_header}3,H1,red,0.5,90,A,B").size == 1
 }
 
+test "two columns named note are ignored like any others" {
+  expect read_wires("note,note,{wire_header}rush,blue tag,H1,red,0.5,90,A,B").size == 1
+}
+
 test "a header alone is an empty list" {
   expect read_wires(wire_header).is_empty() and read_reels(reel_header).is_empty()
 }
