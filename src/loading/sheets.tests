@@ -60,6 +60,38 @@ test "two columns named note are ignored like any others" {
   expect read_wires("note,note,{wire_header}rush,blue tag,H1,red,0.5,90,A,B").size == 1
 }
 
+table Extra   | heading: Str {
+  note        | "note"
+  spaced_note | " note"
+  empty       | ""
+  space       | " "
+  near_miss   | "Color"
+}
+
+// A file of one row, with the extra columns on either side of its own.
+fn with_extras(header: Str, row: Str, before: [Extra], after: [Extra]) -> Text {
+  headings =
+    before.map(extra => extra.heading) + [header.trim()] + after.map(extra => extra.heading)
+  "{headings.join(",")}\n{"7,".repeat(before.size)}{row}{",7".repeat(after.size)}"
+}
+
+test "other columns never change what's read" (before: List<Extra>, after: List<Extra>) {
+  (reel, wire) = ("R1,red,0.5,5", "H1,red,0.5,90,A,B")
+  expect read_reels(with_extras(reel_header, reel, before, after)) == read_reels(reel_header + reel)
+  expect read_wires(with_extras(wire_header, wire, before, after)) == read_wires(wire_header + wire)
+}
+
+test "a column that's used can't be there twice, since either could be meant" {
+  space = each("", " ", "\t")
+  column = each("order", "color", "gauge", "length_mm", "left_applicator", "right_applicator")
+  expect wire_problem("{space}{column},{wire_header}7,H1,red,0.5,90,A,B")
+    == "{column}: two columns have this name, on line 1"
+
+  label = each("reel", "color", "gauge", "length_mm")
+  expect reel_problem("\n{reel_header.trim()},{label}{space}\n")
+    == "{label}: two columns have this name, on line 2"
+}
+
 test "a header alone is an empty list" {
   expect read_wires(wire_header).is_empty() and read_reels(reel_header).is_empty()
 }
