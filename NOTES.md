@@ -15,7 +15,7 @@
 
 ## Other rules
 - Spaces of any kind around a name are dropped. Inside it, a no-break or other special space counts as a plain one, and an accent is the same whether or not it's stored with its letter. Otherwise names are compared exactly, so `Red` isn't `red`, and `0.50` isn't `0.5`. A name can't be blank or have control characters, so a bare end needs a name such as `none`, which counts as an applicator.
-- Columns may come in any order, and others are ignored, even one named `quantity`.
+- Columns may come in any order, and others are ignored, even if two have the same name or one is named `quantity`. A column that's used can't be there twice.
 - A wire is at least 1 mm long, and a reel may be empty. No two reels have the same name. One bad row refuses the whole run.
 - Batches are taken in order of left applicator, right applicator, color and gauge. A batch's wires are cut in the file's order.
 - When machines are ready at the same moment, the one with the lower number goes first.

@@ -54,7 +54,23 @@ pub fn read_wires(text: Str) -> List<Wire> fails InvalidSheet {
 }
 
 fn read_rows<Row: csv.Csv + Owned>(text: Str) -> List<Row> {
-  csv.decode<Row>(text, ',', csv.RecordOptions { trim_cells: true }) catch e {
+  refuse_repeated_columns(text, csv.column_names<Row>())
+  options = csv.Options {
+    header_rules: csv.HeaderRules { duplicate_names: :first },  // Only ignored ones can repeat.
+    max_row_bytes: text.size,  // The text is in memory already, so a row needs no limit.
+  }
+
+  csv.decode_with<Row>(text, options, records: csv.RecordOptions { trim_cells: true }) catch e {
     fail InvalidSheet { message: "{e}" }
+  }
+}
+
+fn refuse_repeated_columns(text: Str, columns: [Text]) {
+  var header = csv.reader(text, ',')
+  _ = header.next() catch e { fail InvalidSheet { message: "{e}" } }
+  for column in columns {
+    if header.row.count(heading => heading.trim() == column) > 1 {
+      fail InvalidSheet { message: "{column}: two columns have this name, on line {header.line}" }
+    }
   }
 }

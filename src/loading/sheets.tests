@@ -92,6 +92,10 @@ test "a column that's used can't be there twice, since either could be meant" {
     == "{label}: two columns have this name, on line 2"
 }
 
+test "an ignored cell may be of any size" {
+  expect read_reels("note,{reel_header}{"x".repeat(2_000_000)},R1,red,0.5,5").size == 1
+}
+
 test "a header alone is an empty list" {
   expect read_wires(wire_header).is_empty() and read_reels(reel_header).is_empty()
 }
