@@ -52,6 +52,8 @@ fn dispatch(options: Options) -> Bool {
       and result == outcome.timelines.all(timeline => skips_in(timeline.events).is_empty())
   }
 
+  claim if succeeds { io.with_stdout returned _ }  // None of the report was lost.
+
   // Neither the time of day nor chance can change the report.
   claim never uses Clock
   claim never uses Random
@@ -73,6 +75,9 @@ fn report_error(exit_code: u8, message: Str) -> u8 {
 fn main() -> u8 {
   claim if dispatch returned true { result == 0 }
   claim if dispatch returned false { result == 1 }
+
+  // A bad file or a lost report never passes for a finished plan. cli.report gives 0 for --help.
+  claim if result <= 1 { dispatch returned _ or cli.report called }
 
   options = cli.read<Options>("reelcut") catch e { return cli.report(e) }
   is_complete = dispatch(options) catch failure {
