@@ -37,6 +37,9 @@ pub fn run_shift(reels: [Reel], batches: [Batch], settings: Settings) -> Outcome
   claim every timeline in result.timelines { has_right_applicators(timeline.events) }
   claim every timeline in result.timelines { finishes_its_batches(timeline.events, batches) }
 
+  // Each timeline is the one that its machine made, so `run_machine`'s claims hold of it.
+  claim every index, timeline in result.timelines { run_machine(number: index) returned timeline }
+
   // Every machine draws from these reels, and with the lead-in that was set.
   claim before Rack.draw(rack, _, _) { rack.reels == reels and rack.lead_in == settings.lead_in }
   claim never uses Slots.pull except [Rack.draw]
@@ -50,6 +53,7 @@ fn run_machines(reels: [Reel], batches: [Batch], settings: Settings) -> Outcome 
   claim result.timelines.size == min(settings.machines, batches.size)
   claim every timeline in result.timelines { has_right_applicators(timeline.events) }
   claim every timeline in result.timelines { finishes_its_batches(timeline.events, batches) }
+  claim every index, timeline in result.timelines { run_machine(number: index) returned timeline }
 
   rack = Rack(reels, settings.lead_in)
   working = min(settings.machines, batches.size)  // The others would never get a batch.
