@@ -42,7 +42,7 @@ Here is part of the example's report. `dash #3` is the third wire of the order d
 | `--reel-change` | 45s | The time to pull a reel |
 | `--applicator-change` | 2m | The time to change one applicator |
 
-It exits with 0 if every wire was cut, 1 if some weren't supplied (as in the example), 2 for a bad file or option, and 3 if the report couldn't be written. It changes no file. NOTES.md has the finer rules.
+It exits with 0 if every wire was cut, 1 if some weren't supplied (as in the example), 2 for a bad file or option, and 3 if the report couldn't be written. A closed pipe, as after `| head`, ends it with 141. It changes no file. NOTES.md has the finer rules.
 
 ## What's proved
 **Reels**
@@ -61,7 +61,7 @@ It exits with 0 if every wire was cut, 1 if some weren't supplied (as in the exa
 - The applicator changes that it shows before a cut leave that wire's applicators fitted. Each change takes off the applicator that was on, and puts on a different one.
 
 **The command**
-- The wires that are passed to the report as not supplied are just those that the timelines skip. Once the report is written, the exit code is 0 if there are none, and otherwise 1.
+- Apart from `--help`, it only exits with 0 or 1 after planning the shift and writing the report without an error. The code is then 0 if no timeline skips a wire, and otherwise 1.
 - Reading the files, planning and writing the report use neither the time of day nor random numbers.
 
 ## Where the proofs stop
@@ -70,11 +70,11 @@ They follow one machine, and one call of a reel or of the queue, at a time. The 
 - A reel's totals in the report are the sums of its cuts and lead-ins in all the timelines.
 - No reel's leftover could supply a wire that was skipped.
 
-The proofs end at the timelines, before they're turned into text. They don't say that a shift finishes, or that it never panics. They take it from Stet that each call of a reel or of the queue is one step.
+The proofs begin once the files are read, and end at the timelines, before they're turned into text. So what the report shows is only tested, and that includes its list of wires that weren't supplied. The proofs don't say that a shift finishes, or that it never panics. They take it from Stet that each call of a reel or of the queue is one step.
 
 ## What's only tested
 - The three facts above, on generated shifts and in the reports of large ones.
 - Machines that race for one reel never get the same length, and the reels add up at every step.
 - A machine pulls a reel and feeds a lead-in from it before it cuts from it.
 - The choice of reels and the times, which are compared with a plain model, and don't depend on the order in which tasks run. So the same files and options give the same report.
-- The order of the batches, the options and their defaults, reading the files and writing the report. A script audits the report of a shift with 200,000 wires against its files. A million wires take about 3 s and 800 MB.
+- The order of the batches, the options and their defaults, reading the files, telling which names are the same and writing the report. A script audits the report of a shift with 200,000 wires against its files. A million wires take about 3 s and 800 MB.
