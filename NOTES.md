@@ -1,14 +1,9 @@
 # Notes
 
 ## Open questions about the spec
-- **Does the lead-in count against every cut, or only the first after a pull?** The spec says "no cut", so it's every cut: a reel's remaining length minus the lead-in has to cover the wire. The lead-in is only *deducted* at a pull, in one step with the first cut. So with a lead-in of 100 mm, a 600 mm reel gives one 500 mm wire, but two of them take 1,200 mm, and leave 100. An 1,100 mm reel is left with 500 mm while the second wire is listed as not supplied. Counting the lead-in only at a pull would cut it.
-- **May two machines draw from one reel at the same time?** The spec has machines want the same reel and never has one wait, so they may. Each feeds its own lead-in. A machine only joins another on a reel if no free reel can supply its wire. The order in which machines reach a short reel decides what it covers, so adding a machine can leave a wire unsupplied.
-- **Is the applicator pair A/B the same as B/A?** Here it isn't. Each end has its own press and a wire is never turned around, so they make two batches.
 - **Should a `quantity` column repeat a wire, or be refused?** It's ignored like any other, with no warning. So a row with a quantity of 50 gives one wire, "Cut 1 of 1 wire" and exit code 0.
-- **Should a machine prefer a batch that fits its applicators?** The spec wants tooling changed rarely, but has each machine take the next batch, so it does. Batches that share applicators then go to different machines, which each fit them. With 3 colors and 9 applicator pairs, one machine makes 18 changes, and three make 54: two for every batch.
-- **Should a machine keep its reel when its next batch is of the same wire?** It puts it back and feeds a new lead-in, since the spec has each batch begin with a pull. So a 2,200 mm reel can't give two 1,000 mm wires with different applicators, at a lead-in of 150 mm.
 - **Is there a name for a bare end?** No, so `none` is an applicator like any other, and fitting it takes a change's time.
-- **Are `Red` and `red`, or `1.0` and `1`, the same?** They aren't. So a spreadsheet that saves `1.0` as `1` in one file gets those wires listed as "not in the rack".
+- **Are `1.0` and `1` the same?** They aren't. So a spreadsheet that saves `1.0` as `1` in one file gets those wires listed as "not in the rack".
 
 ## Rules that must always hold
 1. No wire is cut from a reel unless what's left on the reel, minus the lead-in, covers it, even when two machines want that reel.
@@ -23,9 +18,12 @@
 - Columns may come in any order, and others are ignored, even if two have the same name or one is named `quantity`. A column that's used can't be there twice.
 - A wire is at least 1 mm long, and a reel may be empty. No two reels have the same name. A length may be written as `5.0`, but not as `5.000`. Empty lines and rows of empty cells are skipped, and one bad row refuses the whole run.
 - A file's last line needs no line break, so a file that was cut short inside its last cell is read as it stands.
-- Batches are taken in order of left applicator, right applicator, color and gauge. A batch's wires are cut in the file's order.
+- The applicator pair A/B isn't B/A. Each end has its own press and a wire is never turned around, so they make two batches.
+- Batches are taken in order of left applicator, right applicator, color and gauge. A machine takes the next one, even if a later one would fit its applicators. A batch's wires are cut in the file's order.
 - When machines are ready at the same moment, the one with the lower number goes first.
 - A machine pulls the first reel in the file that can supply its wire and that no machine holds, or else the first that can. List remnants first to use them up.
+- Two machines may draw from one reel at the same time, and each feeds its own lead-in. The order in which they reach a short reel decides what it covers, so adding a machine can leave a wire unsupplied.
+- The lead-in is held back on every cut, but only deducted at a pull. So with a lead-in of 100 mm, a 600 mm reel gives one 500 mm wire, but two of them need 1,200 mm, and leave 100.
 - A wire that no reel can supply is skipped, which takes no time. The machine keeps its reel and goes on to the next wire.
 - A reel goes back at the end of a batch, so the next batch pulls one and feeds a lead-in again, even for the same wire.
 - The lead-in and the first wire come off a reel at the moment that it's pulled, before any applicator change. Each later wire comes off as its cut begins.
