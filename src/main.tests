@@ -130,3 +130,61 @@ test "a wire is cut from a reel whose color and gauge read the same as its own" 
     expect result.exit_code == 0 and result.stdout.contains("cut H1 #1, 1000 mm from R1\n")
   })
 }
+
+// Runs the tool on files with these contents.
+fn plan(rack: Str, cut_list: Str, machines: Int = 3) -> CommandResult {
+  write_file("reels", rack)
+  write_file("orders", cut_list)
+  run_command("reels orders --machines {machines}")
+}
+
+test "a row counts as many wires as its quantity" with scenarios {
+  rack = """
+    reel,color,gauge,length_mm
+    R1,red,0.5,4000
+    """
+
+  cut_list = """
+    order,color,gauge,length_mm,left_applicator,right_applicator,quantity
+    door,red,0.5,1000,ring,spade,2
+    door,blue,0.5,700,ring,spade,0
+    dash,red,0.5,400,ring,spade,1.0
+    door,red,0.5,600,ring,spade,3
+    """
+
+  stdout = """
+    Machine 1
+      0:00:00.000  take batch 1: 6 wires of red 0.5, applicators ring / spade
+      0:00:00.000  pull reel R1
+      0:00:45.000  fit left applicator ring
+      0:02:45.000  fit right applicator spade
+      0:04:45.000  feed a lead-in of 150 mm from R1
+      0:04:45.075  cut door #1, 1000 mm from R1
+      0:04:46.075  cut door #2, 1000 mm from R1
+      0:04:47.075  cut dash #1, 400 mm from R1
+      0:04:47.775  cut door #3, 600 mm from R1
+      0:04:48.575  cut door #4, 600 mm from R1
+      0:04:49.375  skip door #5, 600 mm: no reel can supply it
+      0:04:49.375  finish
+
+    Applicator changes
+             time  machine  end    from  to
+      0:00:45.000        1  left   -     ring
+      0:02:45.000        1  right  -     spade
+
+    Reels (mm)
+      reel  color  gauge  start  cuts  lead-ins  leftover
+      R1    red    0.5     4000  3600       150       250
+
+    Not supplied
+      wire     color  gauge   mm  why
+      door #5  red    0.5    600  no reel has enough left
+
+    Cut 5 of 6 wires in 1 batch, in 0:04:49.375.
+
+    """
+
+  with_tool(() => {
+    expect plan(rack, cut_list, machines: 1) == CommandResult { exit_code: 1, stdout }
+  })
+}

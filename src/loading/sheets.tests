@@ -52,8 +52,8 @@ test "spaces are dropped inside quotes too, and a spreadsheet's byte-order mark 
     == [Reel("R1", Stock { color: "red", gauge: "0.5" }, 5)]
 }
 
-test "a column named quantity doesn't repeat a wire" {
-  expect read_wires("quantity,{wire_header}3,H1,red,0.5,90,A,B").size == 1
+test "a column named quantity repeats a wire" {
+  expect read_wires("quantity,{wire_header}3,H1,red,0.5,90,A,B").size == 3
 }
 
 test "two columns named note are ignored like any others" {
