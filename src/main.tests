@@ -1,5 +1,6 @@
 // These tests run the real main on a simulated machine.
 import server/scenarios { CommandResult, run_command, start_command, write_file }
+import shop/samples { SampleWire }
 
 const reels = "reel,color,gauge,length_mm\nR1,red,0.5,3000\n"
 const order_header = "order,color,gauge,length_mm,left_applicator,right_applicator\n"
@@ -186,5 +187,49 @@ test "a row counts as many wires as its quantity" with scenarios {
 
   with_tool(() => {
     expect plan(rack, cut_list, machines: 1) == CommandResult { exit_code: 1, stdout }
+  })
+}
+
+type Order = door | dash
+type Few = Int where 0 <= it <= 4
+data SampleRow { order: Order, wire: SampleWire, quantity: Few }
+
+test "a file with quantities gives just what it would with its rows written out" (
+  rows: List<SampleRow>,
+  more_machines: Few,
+) with scenarios {
+  var counted = "quantity,{order_header}", written_out = "{order_header}"
+  for row in rows {
+    wire = row.wire
+    line = "{row.order},{wire.color},{wire.gauge},{wire.length * 50},{wire.left},{wire.right}\n"
+    counted.add("{row.quantity},{line}")
+    written_out.add(line.repeat(row.quantity))
+  }
+
+  rack = "reel,color,gauge,length_mm\nR1,red,thin,3000\nR2,red,thin,900\nB1,blue,thick,9000\n"
+  with_tool(() => {
+    result = plan(rack, counted, more_machines + 1)
+    expect result == plan(rack, written_out, more_machines + 1)
+    expect result.stdout.contains(" of {rows.sum(row => row.quantity).with_commas()} wire")
+  })
+}
+
+test "a quantity that can't be used refuses the run, and the message says so" with scenarios {
+  largest = Int.max_value()
+  (heading, first, second) = each(
+    ("quantity", "2", ""),
+    ("quantity", "600000", "400001"),
+    ("quantity", "{largest}", "{largest}"),
+    ("QTY", "50", "1"),
+    ("quantity,quantity", "2,2", "3,3"),
+  )
+
+  rows = "door,red,1,1000,ring,spade,{first}\ndash,red,1,1000,ring,spade,{second}\n"
+  with_tool(() => {
+    result = plan(
+      "reel,color,gauge,length_mm\nR1,red,1,100000\n",
+      "{order_header.trim()},{heading}\n{rows}",
+    )
+    expect result.exit_code == 2 and result.stdout == "" and result.stderr.contains("quantity")
   })
 }

@@ -56,6 +56,85 @@ test "a column named quantity repeats a wire" {
   expect read_wires("quantity,{wire_header}3,H1,red,0.5,90,A,B").size == 3
 }
 
+// Orders with one row for each of these cells, under this heading.
+fn with_quantities(heading: Str, cells: [Str]) -> Text {
+  "{heading},{wire_header}" + cells.map(cell => "{cell},H1,red,0.5,90,A,B\n").join("")
+}
+
+test "a quantity is written as a length may be, and spaces around its heading are dropped" {
+  heading = each("quantity", " quantity\t", "\"quantity \"", "\u{feff}quantity")
+  expect read_wires(with_quantities(heading, [each("5", "5.0", " 5 ", "05", "\"5\"")])).size == 5
+}
+
+test "a quantity is a whole number from 0 up, and is never filled in" {
+  (cell, problem) = each(
+    ("", "is empty, but must be a whole number"),
+    (" ", "is empty, but must be a whole number"),
+    ("-1", "can't be negative"),
+    ("1.5", "must be a whole number"),
+    ("5.000", "must be a whole number"),
+    ("two", "must be a whole number"),
+    ("9223372036854775808", "must be a whole number"),
+    ("1000001", "can't be more than 1,000,000"),
+  )
+
+  expect wire_problem(with_quantities("quantity", ["1", cell])) == "quantity: {problem}, on line 3"
+}
+
+test "a row of 0 orders nothing but has to be good, and a row of empty cells is still skipped" {
+  expect read_wires(with_quantities("quantity", ["0"]) + ",,,,,,\n").is_empty()
+  expect wire_problem("quantity,{wire_header}0,H1,red,0.5,0,A,B")
+    == "length_mm: must be at least 1, on line 2"
+  expect wire_problem("quantity,{wire_header}0,,,,,,") == "order: can't be blank, on line 2"
+}
+
+// test/large.sh orders exactly as many as are allowed.
+test "quantities can't add up to more than a million" {
+  expect wire_problem(with_quantities("quantity", ["1000000", "0", "1"]))
+    == "quantity: the rows add up to more than 1,000,000 wires"
+}
+
+test "the quantity column can't be there twice" {
+  expect wire_problem(with_quantities("quantity, quantity", ["2,2"]))
+    == "quantity: two columns have this name, on line 1"
+}
+
+test "a heading that reads quantity or qty is never passed over" (
+  is_short: Bool,
+  capitals: [Bool; 8],
+) {
+  word = if is_short { "qty" } else { "quantity" }
+  var heading = ""
+  for at, letter in word.bytes {
+    heading.push_char(Char(if capitals[at] { letter.upper_ascii() } else { letter }))
+  }
+
+  if heading == "quantity" { return }
+  problem = "quantity: write the heading {heading} as just quantity, on line 1"
+  expect wire_problem(with_quantities(heading, ["2"])) == problem
+  expect wire_problem(with_quantities(" {heading} ", [])) == problem
+  expect wire_problem(with_quantities("quantity,{heading}", ["2,2"])) == problem
+}
+
+test "no kind of space hides a quantity heading" {
+  for space in spaces() + ['\n', '\r'] {
+    if space is ' ' | '\t' { continue }
+    for heading in ["\"{space}Qty\"", "\"quantity{space}\""] {
+      expect wire_problem(with_quantities(heading, ["2"]))
+        .starts_with("quantity: write the heading")
+    }
+  }
+}
+
+test "any other spelling of quantity is ignored, and so is every spelling in the reels" {
+  other = each("qty.", "quantities", "order quantity", "count")
+  expect read_wires(with_quantities(other, ["5"])).size == 1
+
+  heading = each("quantity", "Quantity", "qty")
+  expect read_reels("{heading},{heading},{reel_header}-1,,R1,red,0.5,5")
+    == read_reels("{reel_header}R1,red,0.5,5")
+}
+
 test "two columns named note are ignored like any others" {
   expect read_wires("note,note,{wire_header}rush,blue tag,H1,red,0.5,90,A,B").size == 1
 }
