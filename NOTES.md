@@ -1,7 +1,6 @@
 # Notes
 
 ## Open questions about the spec
-- **Should a `quantity` column repeat a wire, or be refused?** It's ignored like any other, with no warning. So a row with a quantity of 50 gives one wire, "Cut 1 of 1 wire" and exit code 0.
 - **Is there a name for a bare end?** No, so `none` is an applicator like any other, and fitting it takes a change's time.
 - **Are `1.0` and `1` the same?** They aren't. So a spreadsheet that saves `1.0` as `1` in one file gets those wires listed as "not in the rack".
 
@@ -12,10 +11,13 @@
 4. Every wire that I ordered is either cut once or listed as not supplied, and it's only listed if no reel could supply it.
 5. A wire is cut from a reel of its own color and gauge, on a machine that has its applicators fitted.
 6. The same files and options always give the same report.
+7. A file with quantities gives just the report and exit code of the same file with its rows written out.
 
 ## Other rules
 - Spaces of any kind around a name are dropped. Inside it, a no-break or other special space counts as a plain one, and an accent is the same whether or not it's stored with its letter. Otherwise names are compared exactly, so `Red` isn't `red`, and `0.50` isn't `0.5`. A name can't be blank or have control characters, so a bare end needs a name such as `none`, which counts as an applicator.
-- Columns may come in any order, and others are ignored, even if two have the same name or one is named `quantity`. A column that's used can't be there twice.
+- Columns may come in any order, and others are ignored, even if two have the same name. A column that's used can't be there twice. The reels file has no quantities, so such columns are ignored there.
+- A quantity is written as a length may be. A blank, negative or fractional one refuses the run, and the message gives its line. A row of 0 orders nothing, but its other cells must still be good.
+- Plain spaces and tabs around a heading are dropped. With any other kind of space around it, `quantity` is refused as `Quantity` is.
 - A wire is at least 1 mm long, and a reel may be empty. No two reels have the same name. A length may be written as `5.0`, but not as `5.000`. Empty lines and rows of empty cells are skipped, and one bad row refuses the whole run.
 - A file's last line needs no line break, so a file that was cut short inside its last cell is read as it stands.
 - The applicator pair A/B isn't B/A. Each end has its own press and a wire is never turned around, so they make two batches.

@@ -7,13 +7,15 @@ Plans a day in a wire-harness shop. It groups the ordered wires into batches tha
     stet build
     tmp/main example/reels.csv example/orders.csv --machines 2
 
-Both files are CSV with a header, and lengths are whole millimeters. Each row of the orders is one wire.
+Both files are CSV with a header, and lengths are whole millimeters.
 
     reel,color,gauge,length_mm
     R1,red,0.5,4000
 
     order,color,gauge,length_mm,left_applicator,right_applicator
     door,red,0.5,1800,ring,spade
+
+Each row of the orders is one wire, unless they have a `quantity` column. A row then counts as that many copies of itself, one after another, and the file may order 1,000,000 wires in all. Any other heading that reads `quantity` or `qty` with capitals disregarded, such as `Quantity`, is refused. Any other spelling, such as `Qty.` or `count`, is ignored, so each row is then one wire.
 
 Here is part of the example's report. `dash #3` is the third wire of the order dash.
 
@@ -74,6 +76,7 @@ The proofs begin once the files are read, and end at the timelines, before they'
 
 ## What's only tested
 - The three facts above, on generated shifts and in the reports of large ones.
+- A file with quantities gives the report and exit code of its rows written out, on generated files and on one that orders a million wires.
 - Machines that race for one reel never get the same length, and the reels add up at every step.
 - A machine pulls a reel and feeds a lead-in from it before it cuts from it.
 - The choice of reels and the times, which are compared with a plain model, and don't depend on the order in which tasks run. So the same files and options give the same report.

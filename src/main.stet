@@ -15,12 +15,13 @@ import shop/wires { Millimeters }
 // Batches a day's wire orders, and simulates cutting them on machines that share a rack of reels.
 data Options {
   reels: cli.File,  // CSV with reel, color, gauge, length_mm
-  orders: cli.File,  // CSV with order, color, gauge, length_mm, left_applicator, right_applicator
-  machines: Positive = 3,  // how many machines run side by side
-  lead_in: Millimeters = 150,  // millimeters fed each time that a reel is pulled
-  feed_speed: Positive = 2000,  // millimeters fed each second
-  cut_time: WorkTime = 500ms,  // time to cut and crimp a wire once it's fed
-  reel_change: WorkTime = 45s,  // time to pull a reel
+  // CSV with order, color, gauge, length_mm, left_applicator, right_applicator and maybe quantity
+  orders: cli.File,
+  machines: Positive = 3,            // how many machines run side by side
+  lead_in: Millimeters = 150,        // millimeters fed each time that a reel is pulled
+  feed_speed: Positive = 2000,       // millimeters fed each second
+  cut_time: WorkTime = 500ms,        // time to cut and crimp a wire once it's fed
+  reel_change: WorkTime = 45s,       // time to pull a reel
   applicator_change: WorkTime = 2m,  // time to change one applicator
 }
 

@@ -94,3 +94,18 @@ check_shift() {
 check_shift 200000 1000 50 20 280000  # A large shop.
 check_shift 20000 2000 1 8 10000      # Many short reels of one wire, so many switches.
 check_shift 20000 100 100 2100 280000 # A machine for each batch, and 21 on each reel.
+
+# The most wires that quantities may order give the report of their rows written out.
+header=order,color,gauge,length_mm,left_applicator,right_applicator
+printf 'reel,color,gauge,length_mm\nR1,red,0.5,900000000\n' > reels.csv
+printf '%s,quantity\ndoor,red,0.5,700,A,B,600000\ndoor,red,0.5,400,A,C,400000\n' $header > orders.csv
+awk -F, -v OFS=, '{ for (i = 0; i < (NR == 1 ? 1 : $7); i++) print $1, $2, $3, $4, $5, $6 }' \
+  orders.csv > written_out.csv
+timeout 50 "$PROGRAM" reels.csv orders.csv > report
+timeout 50 "$PROGRAM" reels.csv written_out.csv | cmp - report
+tail -n 1 report | grep -q '^Cut 1,000,000 of 1,000,000 wires'
+
+# A file without quantities may order more.
+echo dash,red,0.5,400,A,C >> written_out.csv
+timeout 50 "$PROGRAM" reels.csv written_out.csv > report
+tail -n 1 report | grep -q '^Cut 1,000,001 of 1,000,001 wires'

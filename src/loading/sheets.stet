@@ -2,11 +2,18 @@
 pub module
 
 import csv
+import unicode
 import shop/reels { Reel }
-import shop/wires { Label, Millimeters, Name, Stock, Tooling, Wire, WireLength, to_name }
+import shop/wires { Label, Millimeters, Name, Stock, Tooling, Wire, WireLength, is_blank, to_name }
 
 // The message says where the mistake is, and what it is.
 pub data InvalidSheet { message: Text }
+
+const max_wires = 1_000_000            // Only a file that has quantities is held to this.
+const cell_padding = ascii_set(" \t")  // This is what `trim_cells` drops.
+
+type Quantity = Int
+  where it >= 0, "can't be negative", it <= max_wires, "can't be more than 1,000,000"
 
 data ReelRow { reel: Label, color: Label, gauge: Label, length_mm: Millimeters }
 
@@ -17,6 +24,7 @@ data WireRow {
   length_mm: WireLength,
   left_applicator: Label,
   right_applicator: Label,
+  quantity: Quantity = 1,
 }
 
 ReelRow is csv.Csv
@@ -34,43 +42,82 @@ pub fn read_reels(text: Str) -> List<Reel> fails InvalidSheet {
   reels
 }
 
-// Each row is one wire. An order's rows needn't be next to each other.
 pub fn read_wires(text: Str) -> List<Wire> fails InvalidSheet {
+  if not has_quantity_column(text) {
+    return wires_for(read_rows<WireRow>(text, allow_missing: ["quantity"]))
+  }
+
+  rows = read_rows<WireRow>(text)
+  if rows.sum(row => i128(row.quantity)) > max_wires {
+    fail InvalidSheet {
+      message: "quantity: the rows add up to more than {max_wires.with_commas()} wires",
+    }
+  }
+
+  wires_for(rows)
+}
+
+// An order's rows needn't be next to each other.
+fn wires_for(rows: [WireRow]) -> List<Wire> {
   var counts = Map<Name, Int>(), wires = List<Wire>()
-  for row in read_rows<WireRow>(text) {
+  for row in rows {
     order = to_name(row.order)
+    stock = Stock { color: to_name(row.color), gauge: to_name(row.gauge) }
+    tooling = Tooling { left: to_name(row.left_applicator), right: to_name(row.right_applicator) }
     edit count = counts.get_or_insert(order, 0)
-    count += 1
-    wires.push(Wire {
-      order,
-      number: count,
-      stock: Stock { color: to_name(row.color), gauge: to_name(row.gauge) },
-      tooling: Tooling { left: to_name(row.left_applicator), right: to_name(row.right_applicator) },
-      length: row.length_mm,
-    })
+    for _ in 0..row.quantity {
+      count += 1
+      wires.push(Wire { order, number: count, stock, tooling, length: row.length_mm })
+    }
   }
 
   wires
 }
 
-fn read_rows<Row: csv.Csv + Owned>(text: Str) -> List<Row> {
+// Refuses a heading such as Qty, since ignoring its column would lose wires.
+fn has_quantity_column(text: Str) -> Bool {
+  header = read_header(text)
+  var is_found = false
+  for heading in header.row {
+    word = unicode.trim_where(heading, is_blank)
+    if heading.trim_chars(cell_padding) == "quantity" {
+      is_found = true
+    } else if word.equals_no_case_ascii("quantity") or word.equals_no_case_ascii("qty") {
+      fail InvalidSheet {
+        message: "quantity: retype the heading {word} as just quantity, on line {header.line}",
+      }
+    }
+  }
+
+  is_found
+}
+
+fn read_rows<Row: csv.Csv + Owned>(text: Str, allow_missing: [Str] = []) -> List<Row> {
   refuse_repeated_columns(text, csv.column_names<Row>())
   options = csv.Options {
     header_rules: csv.HeaderRules { duplicate_names: :first },  // Only ignored ones can repeat.
     max_row_bytes: text.size,  // The text is in memory already, so a row needs no limit.
   }
 
-  csv.decode_with<Row>(text, options, records: csv.RecordOptions { trim_cells: true }) catch e {
+  csv.decode_with<Row>(text, options, records: csv.RecordOptions {
+    allow_missing,
+    trim_cells: true,
+  }) catch e {
     fail InvalidSheet { message: "{e}" }
   }
 }
 
 fn refuse_repeated_columns(text: Str, columns: [Text]) {
-  var header = csv.reader(text, ',')
-  _ = header.next() catch e { fail InvalidSheet { message: "{e}" } }
+  header = read_header(text)
   for column in columns {
     if header.row.count(heading => heading.trim() == column) > 1 {
       fail InvalidSheet { message: "{column}: two columns have this name, on line {header.line}" }
     }
   }
+}
+
+fn read_header(text: Str) -> csv.Reader {
+  var header = csv.reader(text, ',')
+  _ = header.next() catch e { fail InvalidSheet { message: "{e}" } }
+  header
 }

@@ -110,7 +110,7 @@ test "a heading that reads quantity or qty is never passed over" (
   }
 
   if heading == "quantity" { return }
-  problem = "quantity: write the heading {heading} as just quantity, on line 1"
+  problem = "quantity: retype the heading {heading} as just quantity, on line 1"
   expect wire_problem(with_quantities(heading, ["2"])) == problem
   expect wire_problem(with_quantities(" {heading} ", [])) == problem
   expect wire_problem(with_quantities("quantity,{heading}", ["2,2"])) == problem
@@ -121,7 +121,7 @@ test "no kind of space hides a quantity heading" {
     if space is ' ' | '\t' { continue }
     for heading in ["\"{space}Qty\"", "\"quantity{space}\""] {
       expect wire_problem(with_quantities(heading, ["2"]))
-        .starts_with("quantity: write the heading")
+        .starts_with("quantity: retype the heading")
     }
   }
 }

@@ -26,7 +26,7 @@ pub fn to_name(label: Label) -> Name {
 }
 
 // Any kind of space, even one with no width.
-fn is_blank(char: Char) -> Bool {
+pub fn is_blank(char: Char) -> Bool {
   char.is_space() or char is '\u{200b}'..='\u{200d}' | '\u{2060}' | '\u{feff}'
 }
 
