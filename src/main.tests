@@ -233,3 +233,67 @@ test "a quantity that can't be used refuses the run, and the message says so" wi
     expect result.exit_code == 2 and result.stdout == "" and result.stderr.contains("quantity")
   })
 }
+
+test "a gauge is matched, batched, sorted and printed without the zeros at its end" with scenarios {
+  rack = """
+    reel,color,gauge,length_mm,Qty
+    R1,red,1,5000,4
+    R2,red,0.50,5000,4
+    R3,red,10.0,5000,4
+    R4,red,00,5000,4
+    """
+
+  cut_list = """
+    order,color,gauge,length_mm,left_applicator,right_applicator
+    1.0,red,1.0,1000,ring,ring
+    1.0,red,1.00,600,ring,ring
+    1.0,red,0.5,800,ring,ring
+    1.0,red,10,400,ring,ring
+    1.0,red,0,200,ring,ring
+    """
+
+  stdout = """
+    Machine 1
+      0:00:00.000  take batch 1: 1 wire of red 0, applicators ring / ring
+      0:00:00.000  skip 1.0 #5, 200 mm: no reel can supply it
+      0:00:00.000  take batch 2: 1 wire of red 0.5, applicators ring / ring
+      0:00:00.000  pull reel R2
+      0:00:45.000  fit left applicator ring
+      0:02:45.000  fit right applicator ring
+      0:04:45.000  feed a lead-in of 150 mm from R2
+      0:04:45.075  cut 1.0 #3, 800 mm from R2
+      0:04:45.975  take batch 3: 2 wires of red 1, applicators ring / ring
+      0:04:45.975  pull reel R1
+      0:05:30.975  feed a lead-in of 150 mm from R1
+      0:05:31.050  cut 1.0 #1, 1000 mm from R1
+      0:05:32.050  cut 1.0 #2, 600 mm from R1
+      0:05:32.850  take batch 4: 1 wire of red 10, applicators ring / ring
+      0:05:32.850  pull reel R3
+      0:06:17.850  feed a lead-in of 150 mm from R3
+      0:06:17.925  cut 1.0 #4, 400 mm from R3
+      0:06:18.625  finish
+
+    Applicator changes
+             time  machine  end    from  to
+      0:00:45.000        1  left   -     ring
+      0:02:45.000        1  right  -     ring
+
+    Reels (mm)
+      reel  color  gauge  start  cuts  lead-ins  leftover
+      R1    red    1       5000  1600       150      3250
+      R2    red    0.5     5000   800       150      4050
+      R3    red    10      5000   400       150      4450
+      R4    red    00      5000     0         0      5000
+
+    Not supplied
+      wire    color  gauge   mm  why
+      1.0 #5  red    0      200  not in the rack
+
+    Cut 4 of 5 wires in 4 batches, in 0:06:18.625.
+
+    """
+
+  with_tool(() => {
+    expect plan(rack, cut_list, machines: 1) == CommandResult { exit_code: 1, stdout }
+  })
+}
