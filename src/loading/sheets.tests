@@ -35,16 +35,60 @@ test "wires are numbered within their order, and equal rows are separate wires" 
 }
 
 test "names are kept as they're written, and reels in the file's order" {
-  expect read_reels("{reel_header}r1,Red,0.50,5\nR2,red,0.5,0\nR1,RED,AWG20,9") == [
-    Reel("r1", Stock { color: "Red", gauge: "0.50" }, 5),
+  expect read_reels("{reel_header}r1,Red,.50,5\nR2,red,0.5,0\nR1,RED,AWG20,9") == [
+    Reel("r1", Stock { color: "Red", gauge: ".50" }, 5),
     Reel("R2", Stock { color: "red", gauge: "0.5" }, 0),
     Reel("R1", Stock { color: "RED", gauge: "AWG20" }, 9),
   ]
 
-  wires = read_wires("{wire_header}h1,Red,0.50,9,Pin,pin\nH1,red,AWG20,9,pin,Pin")
+  wires = read_wires("{wire_header}h1,Red,.50,9,Pin,pin\nH1,red,AWG20,9,pin,Pin")
   expect wires.map(wire => "{wire.order}#{wire.number}") == ["h1#1", "H1#1"]
-  expect wires.map(wire => "{wire.stock.color} {wire.stock.gauge}") == ["Red 0.50", "red AWG20"]
+  expect wires.map(wire => "{wire.stock.color} {wire.stock.gauge}") == ["Red .50", "red AWG20"]
   expect wires.map(wire => "{wire.tooling.left}/{wire.tooling.right}") == ["Pin/pin", "pin/Pin"]
+}
+
+// Both files read a gauge that's written this way as `expected`, and keep it in their other names.
+fn expect_gauge(written: Str, expected: Str) {
+  reel = read_reels("{reel_header}{written},{written},{written},5")[0]
+  wire = read_wires("{wire_header}{written},{written},{written},5,{written},{written}")[0]
+  expect reel.stock.gauge == expected and wire.stock == reel.stock
+  for name in [reel.name, reel.stock.color, wire.order, wire.tooling.left, wire.tooling.right] {
+    expect name == written
+  }
+}
+
+test "a decimal gauge is read in its short form, however many zeros follow it" (
+  whole: u8,
+  thousandths: u16,
+) {
+  var short = "{each("", "0")}{whole}.{thousandths.zero_pad(3)}"
+  written = short + "0".repeat(each(0, 1, 30))
+  while short.ends_with("0") { _ = short.pop() }
+  expect_gauge(written, short.trim_suffix("."))
+}
+
+test "a decimal gauge keeps the zeros before its point, and those between its digits" {
+  (written, short) = each(
+    ("1.0", "1"),
+    ("1.00", "1"),
+    ("0.50", "0.5"),
+    ("10.0", "10"),
+    ("0.0", "0"),
+    ("00.0", "00"),
+    ("1.050", "1.05"),
+  )
+
+  expect_gauge(written, short)
+}
+
+test "any other gauge stays as it's written" {
+  gauge = each("10", "0", "00", ".50", "1.", "1.0 mm2", "1.0.0", "-1.0", "2x1.50", "1.0e10", "١.0")
+  expect_gauge(gauge, gauge)
+}
+
+test "spaces around a gauge don't keep its zeros" {
+  expect read_reels("{reel_header}R1,red,\u{a0}1.0\u{a0},5")
+    == read_reels("{reel_header}R1,red,1,5")
 }
 
 test "spaces are dropped inside quotes too, and a spreadsheet's byte-order mark is skipped" {

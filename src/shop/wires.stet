@@ -30,11 +30,24 @@ pub fn is_blank(char: Char) -> Bool {
   char.is_space() or char is '\u{200b}'..='\u{200d}' | '\u{2060}' | '\u{feff}'
 }
 
+// A gauge that's a decimal is stored in its short form, so that 1.0 and 1 can't be two gauges.
+pub type Gauge = Name where not (it.ends_with("0") and is_decimal(it))
+
+// Just digits, with one point between them.
+fn is_decimal(text: Str) -> Bool {
+  (whole, some(fraction)) = text.cut('.') else return false
+  is_digits(whole) and is_digits(fraction)
+}
+
+fn is_digits(text: Str) -> Bool {
+  not text.is_empty() and text.bytes.all(byte => byte.is_digit())
+}
+
 pub type Millimeters = Int where it >= 0, "can't be negative"
 pub type WireLength = Int where it >= 1, "must be at least 1"
 
 // A kind of wire, as it comes on a reel.
-pub data Stock { color: Name, gauge: Name }
+pub data Stock { color: Name, gauge: Gauge }
 
 // The crimp applicators for a wire's two ends.
 pub data Tooling { left: Name, right: Name }
