@@ -2,7 +2,6 @@
 
 ## Open questions about the spec
 - **Is there a name for a bare end?** No, so `none` is an applicator like any other, and fitting it takes a change's time.
-- **Are `1.0` and `1` the same?** They aren't. So a spreadsheet that saves `1.0` as `1` in one file gets those wires listed as "not in the rack".
 
 ## Rules that must always hold
 1. No wire is cut from a reel unless what's left on the reel, minus the lead-in, covers it, even when two machines want that reel.
@@ -14,7 +13,8 @@
 7. A file with quantities gives just the report and exit code of the same file with its rows written out.
 
 ## Other rules
-- Spaces of any kind around a name are dropped. Inside it, a no-break or other special space counts as a plain one, and an accent is the same whether or not it's stored with its letter. Otherwise names are compared exactly, so `Red` isn't `red`, and `0.50` isn't `0.5`. A name can't be blank or have control characters, so a bare end needs a name such as `none`, which counts as an applicator.
+- Spaces of any kind around a name are dropped. Inside it, a no-break or other special space counts as a plain one, and an accent is the same whether or not it's stored with its letter. Otherwise names are compared exactly, so `Red` isn't `red`, and an order `1.0` isn't `1`. A name can't be blank or have control characters, so a bare end needs a name such as `none`, which counts as an applicator.
+- In both files, a gauge made only of the digits 0 to 9, with one point between them, loses the zeros at its end, and then the point if that's last. That short form is what's matched, batched, sorted and printed. Other gauges stay as written, such as `10`, `00`, `.50` and `1.0 mm2`.
 - Columns may come in any order, and others are ignored, even if two have the same name. A column that's used can't be there twice. The reels file has no quantities, so such columns are ignored there.
 - A quantity is written as a length may be. A blank, negative or fractional one refuses the run, and the message gives its line. A row of 0 orders nothing, but its other cells must still be good.
 - Plain spaces and tabs around a heading are dropped. With any other kind of space around it, `quantity` is refused as `Quantity` is.

@@ -17,10 +17,12 @@ Both files are CSV with a header, and lengths are whole millimeters.
 
 Each row of the orders is one wire, unless they have a `quantity` column. A row then counts as that many copies of itself, one after another, and the file may order 1,000,000 wires in all. Any other heading that reads `quantity` or `qty` with capitals disregarded, such as `Quantity`, is refused. Any other spelling, such as `Qty.` or `count`, is ignored, so each row is then one wire.
 
+A gauge such as `1.0` or `0.50` is read as `1` or `0.5`.
+
 Here is part of the example's report. `dash #3` is the third wire of the order dash.
 
     Machine 2
-      0:00:00.000  take batch 3: 2 wires of black 1.0, applicators ring / ring
+      0:00:00.000  take batch 3: 2 wires of black 1, applicators ring / ring
       0:00:00.000  pull reel B1
       0:00:45.000  fit left applicator ring
       0:02:45.000  fit right applicator ring
@@ -33,7 +35,7 @@ Here is part of the example's report. `dash #3` is the third wire of the order d
       reel  color  gauge  start  cuts  lead-ins  leftover
       R1    red    0.5     4000  3300       450       250
       R2    red    0.5     2500  1800       150       550
-      B1    black  1.0     2000  1200       150       650
+      B1    black  1       2000  1200       150       650
 
 | Option | Default | What it sets |
 |-|-|-|
@@ -80,4 +82,4 @@ The proofs begin once the files are read, and end at the timelines, before they'
 - Machines that race for one reel never get the same length, and the reels add up at every step.
 - A machine pulls a reel and feeds a lead-in from it before it cuts from it.
 - The choice of reels and the times, which are compared with a plain model, and don't depend on the order in which tasks run. So the same files and options give the same report.
-- The order of the batches, the options and their defaults, reading the files, telling which names are the same and writing the report. A script audits the report of a shift with 200,000 wires against its files. A million wires take about 3 s and 800 MB.
+- The order of the batches, the options and their defaults, reading the files, telling which names and gauges are the same and writing the report. A script audits the report of a shift with 200,000 wires against its files. A million wires take about 3 s and 800 MB.

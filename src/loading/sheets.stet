@@ -4,7 +4,9 @@ pub module
 import csv
 import unicode
 import shop/reels { Reel }
-import shop/wires { Label, Millimeters, Name, Stock, Tooling, Wire, WireLength, is_blank, to_name }
+import shop/wires {
+  Label, Millimeters, Name, Stock, Tooling, Wire, WireLength, is_blank, to_gauge, to_name,
+}
 
 // The message says where the mistake is, and what it is.
 pub data InvalidSheet { message: Text }
@@ -35,7 +37,7 @@ pub fn read_reels(text: Str) -> List<Reel> fails InvalidSheet {
   for row in read_rows<ReelRow>(text) {
     name = to_name(row.reel)
     if not names.add(name) { fail InvalidSheet { message: "reel {name} is listed twice" } }
-    stock = Stock { color: to_name(row.color), gauge: to_name(row.gauge) }
+    stock = Stock { color: to_name(row.color), gauge: to_gauge(row.gauge) }
     reels.push(Reel(name, stock, row.length_mm))
   }
 
@@ -62,7 +64,7 @@ fn wires_for(rows: [WireRow]) -> List<Wire> {
   var counts = Map<Name, Int>(), wires = List<Wire>()
   for row in rows {
     order = to_name(row.order)
-    stock = Stock { color: to_name(row.color), gauge: to_name(row.gauge) }
+    stock = Stock { color: to_name(row.color), gauge: to_gauge(row.gauge) }
     tooling = Tooling { left: to_name(row.left_applicator), right: to_name(row.right_applicator) }
     edit count = counts.get_or_insert(order, 0)
     for _ in 0..row.quantity {

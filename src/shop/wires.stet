@@ -33,6 +33,13 @@ pub fn is_blank(char: Char) -> Bool {
 // A gauge that's a decimal is stored in its short form, so that 1.0 and 1 can't be two gauges.
 pub type Gauge = Name where not (it.ends_with("0") and is_decimal(it))
 
+// Drops the zeros at a decimal's end, and then its point if that's last.
+pub fn to_gauge(label: Label) -> Gauge {
+  name = to_name(label)
+  if Gauge.of(name) is some(gauge) { return gauge }
+  Gauge.of(name.without_trailing_zeros()) else panic("a decimal's short form is a gauge")
+}
+
 // Just digits, with one point between them.
 fn is_decimal(text: Str) -> Bool {
   (whole, some(fraction)) = text.cut('.') else return false
