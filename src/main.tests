@@ -201,7 +201,8 @@ test "a file with quantities gives just what it would with its rows written out"
   var counted = "quantity,{order_header}", written_out = "{order_header}"
   for row in rows {
     wire = row.wire
-    line = "{row.order},{wire.color},{wire.gauge},{wire.length * 50},{wire.left},{wire.right}\n"
+    applicators = "{wire.left.label},{wire.right.label}"
+    line = "{row.order},{wire.color},{wire.gauge},{wire.length * 50},{applicators}\n"
     counted.add("{row.quantity},{line}")
     written_out.add(line.repeat(row.quantity))
   }
@@ -410,5 +411,14 @@ test "jumpers with two bare ends are cut on a machine with no applicators" with 
 
   with_tool(() => {
     expect plan(rack, cut_list, machines: 2) == CommandResult { stdout }
+  })
+}
+
+test "only none, spelled just so, is a bare end" with scenarios {
+  other = each("None", "NONE", "none.", "-")
+  with_tool(() => {
+    result = plan(reels, "{order_header}H1,red,0.5,1000, none\u{a0},{other}\n")
+    expect result.stdout.contains("fit right applicator {other}\n")
+    expect not result.stdout.contains("fit left")
   })
 }

@@ -9,6 +9,7 @@ lead_in=150
 audit_wires() {
   awk -v machines="$1" '
     function refuse(why) { print why ": " $0; failed = 1; exit 1 }
+    function suits(end, applicator) { return applicator == "none" || fitted[end] == applicator }
     FILENAME != "report" && FNR == 1 { next }
     FILENAME == "reels.csv" { split($0, cell, ","); reel_color[cell[1]] = cell[2]; next }
     FILENAME == "orders.csv" {
@@ -29,6 +30,7 @@ audit_wires() {
     }
     $2 == "fit" || $2 == "change" {
       if (fitted[$3] != ($2 == "fit" ? "" : $6)) refuse("that applicator was not on")
+      if ($NF == "none") refuse("a bare end needs no applicator")
       fitted[$3] = $NF
     }
     $2 == "feed" { fed = $9 }
@@ -37,7 +39,8 @@ audit_wires() {
       if ($5 != length_of[wire] || color[wire] " " tooling[wire] != batch) refuse("not as ordered")
     }
     $2 == "cut" {
-      if (fitted["left"] "/" fitted["right"] != tooling[wire]) refuse("the wrong applicators")
+      split(tooling[wire], needed, "/")
+      if (!suits("left", needed[1]) || !suits("right", needed[2])) refuse("the wrong applicators")
       if ($8 != fed || reel_color[$8] != color[wire]) refuse("the wrong reel")
     }
     END { if (!failed && (worked != machines || taken != batches)) refuse("wrong counts") }
@@ -51,10 +54,11 @@ check_shift() {
     for (i = 0; i < reels; i++) print "R" i ",c" i % colors ",0.5," size
   }' > reels.csv
 
-  awk -v wires="$1" -v colors="$3" 'BEGIN {
+  awk -v wires="$1" -v colors="$3" 'function applicator(n) { return n ? "A" n : "none" } BEGIN {
     print "order,color,gauge,length_mm,left_applicator,right_applicator"
     for (i = 0; i < wires; i++)
-      print "H" int(i / 100) ",c" i % colors ",0.5," 100 + i * 7919 % 2901 ",A" i % 7 ",A" i % 3
+      print "H" int(i / 100) ",c" i % colors ",0.5," 100 + i * 7919 % 2901 "," \
+        applicator(i % 7) "," applicator(i % 3)
   }' > orders.csv
 
   # Each rack is too small for its orders, so the exit code is 1.

@@ -55,12 +55,14 @@ fn Model.make_next_wire(edit self, number: Int, reels: [Reel], settings: Setting
   edit machine = @machines[number]
   if not able.any(index => machine.reel == index) {
     pulled = (free.first() else able.first()) else return
-    changes = Int(machine.left != wire.tooling.left) + Int(machine.right != wire.tooling.right)
+    left = if wire.tooling.left == "none" { machine.left } else { some(wire.tooling.left) }
+    right = if wire.tooling.right == "none" { machine.right } else { some(wire.tooling.right) }
+    changes = Int(machine.left != left) + Int(machine.right != right)
     machine.now += settings.reel_change.ms() + changes * settings.applicator_change.ms()
     machine.now += (settings.lead_in * 1000).ceil_div(settings.feed_speed)
     machine.reel = pulled
-    machine.left = wire.tooling.left
-    machine.right = wire.tooling.right
+    machine.left = left
+    machine.right = right
     @remaining[pulled] -= settings.lead_in
   }
 
@@ -125,11 +127,12 @@ test "so does a day in a real shop, with a dozen machines and reels that run out
     Reel("R{index}", Stock { color: "c{rng.below(3)}", gauge: "0.5" }, rng.below(30_000))
   })
 
+  applicators: List<Name> = ["A0", "A1", "A2", "none"]
   wires = List.filled_by(300, index => Wire {
     order: "H1",
     number: index + 1,
     stock: Stock { color: "c{rng.below(3)}", gauge: "0.5" },
-    tooling: Tooling { left: "A{rng.below(3)}", right: "A{rng.below(3)}" },
+    tooling: Tooling { left: applicators[rng.below(4)], right: applicators[rng.below(4)] },
     length: 1 + rng.below(5000),
   })
 

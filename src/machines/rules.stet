@@ -57,15 +57,23 @@ internal spec fn fitted(events: [Event], end: End) -> Name? {
   fitted(events[..events.size - 1], end)
 }
 
-// The changes before each cut leave that wire's applicators fitted. Each change takes off the
-// applicator that was there, and puts on a different one.
+// A press suits a wire's end if that's bare, or the press has its applicator on.
+internal spec fn suits(press: Name?, applicator: Name) -> Bool {
+  applicator == "none" or press == applicator
+}
+
+// The changes before each cut leave that wire's applicators fitted, at each end that isn't bare.
+// Each change takes off the applicator that was there, and puts on a different one. Neither of them
+// is ever the name of a bare end.
 internal spec fn has_right_applicators(events: [Event]) -> Bool {
   every at, event in events {
     match event.action {
-      :cut(_, wire) => fitted(events[..at], :left) == wire.tooling.left
-        and fitted(events[..at], :right) == wire.tooling.right
-      :change_applicator(change) =>
-        change.from == fitted(events[..at], change.end) and change.from != change.to
+      :cut(_, wire) => suits(fitted(events[..at], :left), wire.tooling.left)
+        and suits(fitted(events[..at], :right), wire.tooling.right)
+      :change_applicator(change) => change.from == fitted(events[..at], change.end)
+        and change.from != change.to
+        and change.from != "none"
+        and change.to != "none"
       else => true
     }
   }

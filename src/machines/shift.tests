@@ -41,7 +41,7 @@ fn audit(outcome: Outcome, reels: [Reel], wires: [Wire], lead_in: Int) {
         }
         :change_applicator(change) => {
           edit fitted = if change.end is :left { left } else { right }
-          expect change.from == fitted and change.to != fitted
+          expect change.from == fitted and change.to != fitted and change.to != "none"
           fitted = change.to
         }
         :feed_lead_in(reel, length) => {
@@ -50,7 +50,9 @@ fn audit(outcome: Outcome, reels: [Reel], wires: [Wire], lead_in: Int) {
           fed = reel
         }
         :cut(reel, wire) => {
-          expect fed == reel and left == wire.tooling.left and right == wire.tooling.right
+          expect fed == reel
+          expect wire.tooling.left == "none" or left == wire.tooling.left
+          expect wire.tooling.right == "none" or right == wire.tooling.right
           expect reels.any(known => known.name == reel and known.stock == wire.stock)
           remaining[reel] -= wire.length
           seen.push(wire)

@@ -7,7 +7,12 @@ import ./wires { Stock, Tooling, Wire }
 
 pub type Color = red | blue
 pub type Gauge = thin | thick
-pub type Applicator = ring | fork
+
+pub table Applicator | label: Str {
+  ring               | "ring"
+  fork               | "fork"
+  bare               | "none"
+}
 
 pub data SampleWire {
   color: Color = :red,
@@ -30,7 +35,7 @@ pub fn wires_of(samples: [SampleWire]) -> List<Wire> {
       order: "H1",
       number: index + 1,
       stock: Stock { color: sample.color.name, gauge: sample.gauge.name },
-      tooling: Tooling { left: sample.left.name, right: sample.right.name },
+      tooling: Tooling { left: sample.left.label, right: sample.right.label },
       length: sample.length,
     }
   })
