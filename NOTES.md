@@ -1,19 +1,20 @@
 # Notes
 
 ## Open questions about the spec
-- **Is there a name for a bare end?** No, so `none` is an applicator like any other, and fitting it takes a change's time.
+There are none.
 
 ## Rules that must always hold
 1. No wire is cut from a reel unless what's left on the reel, minus the lead-in, covers it, even when two machines want that reel.
 2. Every reel adds up to the millimeter: what it started with is its cuts, plus its lead-ins, plus what's left.
 3. Every wire that I ordered is in exactly one batch, and that batch has the wire's color, gauge and applicator pair.
 4. Every wire that I ordered is either cut once or listed as not supplied, and it's only listed if no reel could supply it.
-5. A wire is cut from a reel of its own color and gauge, on a machine that has its applicators fitted.
+5. A wire is cut from a reel of its own color and gauge, with the right applicator fitted at each end that isn't bare.
 6. The same files and options always give the same report.
 7. A file with quantities gives just the report and exit code of the same file with its rows written out.
+8. No applicator change is ever to or from `none`.
 
 ## Other rules
-- Spaces of any kind around a name are dropped. Inside it, a no-break or other special space counts as a plain one, and an accent is the same whether or not it's stored with its letter. Otherwise names are compared exactly, so `Red` isn't `red`, and an order `1.0` isn't `1`. A name can't be blank or have control characters, so a bare end needs a name such as `none`, which counts as an applicator.
+- Spaces of any kind around a name are dropped. Inside it, a no-break or other special space counts as a plain one, and an accent is the same whether or not it's stored with its letter. Otherwise names are compared exactly, so `Red` isn't `red`, and an order `1.0` isn't `1`. A name can't be blank or have control characters.
 - In both files, a gauge made only of the digits 0 to 9, with one point between them, loses the zeros at its end, and then the point if that's last. That short form is what's matched, batched, sorted and printed. Other gauges stay as written, such as `10`, `00`, `.50` and `1.0 mm2`.
 - Columns may come in any order, and others are ignored, even if two have the same name. A column that's used can't be there twice. The reels file has no quantities, so such columns are ignored there.
 - A quantity is written as a length may be. A blank, negative or fractional one refuses the run, and the message gives its line. A row of 0 orders nothing, but its other cells must still be good.
@@ -30,6 +31,7 @@
 - A reel goes back at the end of a batch, so the next batch pulls one and feeds a lead-in again, even for the same wire.
 - The lead-in and the first wire come off a reel at the moment that it's pulled, before any applicator change. Each later wire comes off as its cut begins.
 - Machines start with no applicators, and fitting the first ones counts as a change. Only an end that differs is changed, and only once a reel has been pulled for the batch. There are enough applicators for every machine.
+- `none`, spelled just so, is a bare end. The machine leaves that press as it is, empty or fitted, which takes no time and isn't shown. A later change is from the applicator that's really on. Batches still go by the pair as written, so `ring / none` is its own batch.
 - Times are whole milliseconds, and a feed's time is rounded up.
 - "Not supplied" is sorted by the order's name, byte by byte, and then by the wire's number. A wire is "not in the rack" unless some reel, even an empty one, has both its color and its gauge.
 - "Applicator changes" is sorted by time, and then by machine. "Reels" has every reel, in the file's order.

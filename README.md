@@ -17,7 +17,7 @@ Both files are CSV with a header, and lengths are whole millimeters.
 
 Each row of the orders is one wire, unless they have a `quantity` column. A row then counts as that many copies of itself, one after another, and the file may order 1,000,000 wires in all. Any other heading that reads `quantity` or `qty` with capitals disregarded, such as `Quantity`, is refused. Any other spelling, such as `Qty.` or `count`, is ignored, so each row is then one wire.
 
-A gauge such as `1.0` or `0.50` is read as `1` or `0.5`.
+A gauge such as `1.0` or `0.50` is read as `1` or `0.5`. The applicator `none` means a bare end, for which the machine changes nothing.
 
 Here is part of the example's report. `dash #3` is the third wire of the order dash.
 
@@ -62,7 +62,7 @@ It exits with 0 if every wire was cut, 1 if some weren't supplied (as in the exa
 - It has each wire of those batches once and in order, as cut or as skipped, and no other wire.
 - Its cuts and lead-ins are exactly those that the rack charged that machine for: the same reels, wires and lengths.
 - It skips a wire only if every reel of the wire's color and gauge has refused it. A reel refuses only what it can't cover.
-- The applicator changes that it shows before a cut leave that wire's applicators fitted. Each change takes off the applicator that was on, and puts on a different one.
+- The applicator changes that it shows before a cut leave that wire's applicator fitted at each end that isn't bare. Each change takes off the applicator that was on, and puts on a different one. No change is to or from `none`.
 
 **The command**
 - Apart from `--help`, it only exits with 0 or 1 after planning the shift and writing the report without an error. The code is then 0 if no timeline skips a wire, and otherwise 1.
@@ -81,5 +81,6 @@ The proofs begin once the files are read, and end at the timelines, before they'
 - A file with quantities gives the report and exit code of its rows written out, on generated files and on one that orders a million wires.
 - Machines that race for one reel never get the same length, and the reels add up at every step.
 - A machine pulls a reel and feeds a lead-in from it before it cuts from it.
+- A bare end leaves its press as it is, and takes no time.
 - The choice of reels and the times, which are compared with a plain model, and don't depend on the order in which tasks run. So the same files and options give the same report.
 - The order of the batches, the options and their defaults, reading the files, telling which names and gauges are the same and writing the report. A script audits the report of a shift with 200,000 wires against its files. A million wires take about 3 s and 800 MB.

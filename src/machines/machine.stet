@@ -1,7 +1,7 @@
 // One cutting machine, which works through a batch and keeps its own timeline.
 import batching/batches { Batch }
 import shop/timeline { ApplicatorChange, End, Timeline, skips_in }
-import shop/wires { Millimeters, Name, Tooling, Wire }
+import shop/wires { Millimeters, Name, Tooling, Wire, bare_end }
 import ./rack { Rack, put_back }
 import ./rules {
   adds_cuts, batches_in, cuts_in, fitted, has_right_applicators, has_same_work, lead_ins_in,
@@ -19,6 +19,7 @@ internal type Machine {
 }
   // The machine's own record of its applicators is what its timeline shows.
   claim @left == fitted(@timeline.events, :left) and @right == fitted(@timeline.events, :right)
+  claim @left != bare_end and @right != bare_end
   claim has_right_applicators(@timeline.events)
 
 internal fn Machine.new(number: Int, settings: Settings) -> Machine { Machine { number, settings } }
@@ -89,20 +90,24 @@ fn Machine.set_up(edit self, reel: Name, tooling: Tooling, lead_in: Millimeters)
 }
 
 fn Machine.fit(edit self, end: End, to: Name) {
-  claim @left == if end is :left { to } else { old @left }
-  claim @right == if end is :right { to } else { old @right }
+  claim @left == if end is :left and to != bare_end { to } else { old @left }
+  claim @right == if end is :right and to != bare_end { to } else { old @right }
+  claim if to == bare_end { @timeline == old @timeline }  // It takes no time, and isn't shown.
   claim has_same_work(old @timeline.events, @timeline.events)
   claim lead_ins_in(@timeline.events) == lead_ins_in(old @timeline.events)
 
   edit applicator = if end is :left { @left } else { @right }
-  if applicator == to { return }
+  if is_ready(applicator, to) { return }
   change = ApplicatorChange { end, from: replace(edit applicator, to), to }
   @timeline.record(:change_applicator(change), @settings.applicator_change.ms())
 }
 
 fn Machine.has_fitted(self, tooling: Tooling) -> Bool {
-  @left == tooling.left and @right == tooling.right
+  is_ready(@left, tooling.left) and is_ready(@right, tooling.right)
 }
+
+// Any press will do for a bare end, whether it's empty or fitted.
+fn is_ready(press: Name?, needed: Name) -> Bool { needed == bare_end or press == needed }
 
 fn Machine.cut(edit self, reel: Name, wire: Wire) {
   require @has_fitted(wire.tooling)

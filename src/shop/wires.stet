@@ -56,7 +56,10 @@ pub type WireLength = Int where it >= 1, "must be at least 1"
 // A kind of wire, as it comes on a reel.
 pub data Stock { color: Name, gauge: Gauge }
 
-// The crimp applicators for a wire's two ends.
+// An end that has this in place of an applicator is left bare, and needs none.
+pub const bare_end: Name = "none"
+
+// The crimp applicators for a wire's two ends, as they're written.
 pub data Tooling { left: Name, right: Name }
 
 // One piece to cut. `number` is its place in its order, counted from 1.
