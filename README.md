@@ -49,6 +49,9 @@ Here is part of the example's report. `dash #3` is the third wire of the order d
 It exits with 0 if every wire was cut, 1 if some weren't supplied (as in the example), 2 for a bad file or option, and 3 if the report couldn't be written. A closed pipe, as after `| head`, ends it with 141. It changes no file. NOTES.md has the finer rules.
 
 ## What's proved
+**Quantities**
+- The rows that were read give as many wires as their quantities add up to. Once a `quantity` column is found, no more than 1,000,000 wires are accepted. Finding the column, reading its cells and that each wire is a copy of its row are only tested.
+
 **Reels**
 - A reel gives a cut exactly when it has the wire's color and gauge, and its remaining length minus the lead-in covers the wire. It's then charged just that length, plus the lead-in if the cut follows a pull. A refused cut changes nothing. The lead-in is the one that the shift was set to.
 - A reel's starting length always equals its total of cuts, its total of lead-ins and its remaining length. Nothing that a machine asks of the rack makes a reel longer.
@@ -74,7 +77,7 @@ They follow one machine, and one call of a reel or of the queue, at a time. The 
 - A reel's totals in the report are the sums of its cuts and lead-ins in all the timelines.
 - No reel's leftover could supply a wire that was skipped.
 
-The proofs begin once the files are read, and end at the timelines, before they're turned into text. So what the report shows is only tested, and that includes its list of wires that weren't supplied. The proofs don't say that a shift finishes, or that it never panics. They take it from Stet that each call of a reel or of the queue is one step.
+The proofs begin once the files' rows are read, and end at the timelines, before they're turned into text. So what the report shows is only tested, and that includes its list of wires that weren't supplied. The proofs don't say that a shift finishes, or that it never panics. They take it from Stet that each call of a reel or of the queue is one step.
 
 ## What's only tested
 - The three facts above, on generated shifts and in the reports of large ones.
@@ -83,4 +86,4 @@ The proofs begin once the files are read, and end at the timelines, before they'
 - A machine pulls a reel and feeds a lead-in from it before it cuts from it.
 - A bare end leaves its press as it is, and takes no time.
 - The choice of reels and the times, which are compared with a plain model, and don't depend on the order in which tasks run. So the same files and options give the same report.
-- The order of the batches, the options and their defaults, reading the files, telling which names and gauges are the same and writing the report. A script audits the report of a shift with 200,000 wires against its files. A million wires take about 3 s and 800 MB.
+- The order of the batches, the options and their defaults, reading the files, telling which names and gauges are the same and writing the report. A script audits the report of a shift with 200,000 wires against its files. A million wires take about 3 s and 700 MB.

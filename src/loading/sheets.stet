@@ -45,6 +45,8 @@ pub fn read_reels(text: Str) -> List<Reel> fails InvalidSheet {
 }
 
 pub fn read_wires(text: Str) -> List<Wire> fails InvalidSheet {
+  claim if succeeds and has_quantity_column returned true { result.size <= 1_000_000 }
+
   if not has_quantity_column(text) {
     return wires_for(read_rows<WireRow>(text, allow_missing: ["quantity"]))
   }
@@ -61,6 +63,8 @@ pub fn read_wires(text: Str) -> List<Wire> fails InvalidSheet {
 
 // An order's rows needn't be next to each other.
 fn wires_for(rows: [WireRow]) -> List<Wire> {
+  claim result.size == rows.sum(row => row.quantity)
+
   var counts = Map<Name, Int>(), wires = List<Wire>()
   for row in rows {
     order = to_name(row.order)
