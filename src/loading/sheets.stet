@@ -1,11 +1,12 @@
-// Reads the planner's two CSV files.
+// Reads the planner's CSV files.
 pub module
 
 import csv
 import unicode
+import shop/crib { Count, Crib }
 import shop/reels { Reel }
 import shop/wires {
-  Label, Millimeters, Name, Stock, Tooling, Wire, WireLength, is_blank, to_gauge, to_name,
+  Label, Millimeters, Name, Stock, Tooling, Wire, WireLength, bare_end, is_blank, to_gauge, to_name,
 }
 
 // The message says where the mistake is, and what it is.
@@ -29,8 +30,11 @@ data WireRow {
   quantity: Quantity = 1,
 }
 
+data CribRow { applicator: Label, count: Count }
+
 ReelRow is csv.Csv
 WireRow is csv.Csv
+CribRow is csv.Csv
 
 pub fn read_reels(text: Str) -> List<Reel> fails InvalidSheet {
   var names = Set<Name>(), reels = List<Reel>()
@@ -42,6 +46,24 @@ pub fn read_reels(text: Str) -> List<Reel> fails InvalidSheet {
   }
 
   reels
+}
+
+pub fn read_crib(text: Str) -> Crib fails InvalidSheet {
+  var counts = Map<Name, Count>()
+  for row in read_rows<CribRow>(text) {
+    name = to_name(row.applicator)
+    if name == bare_end {
+      fail InvalidSheet { message: "applicator {name} means a bare end, and can't be listed" }
+    }
+
+    if counts.has(name) {
+      fail InvalidSheet { message: "applicator {name} is listed twice" }
+    }
+
+    counts[name] = row.count
+  }
+
+  Crib { counts }
 }
 
 pub fn read_wires(text: Str) -> List<Wire> fails InvalidSheet {

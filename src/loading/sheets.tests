@@ -324,3 +324,46 @@ test "a damaged file is read or refused, and never panics" (position: u16, new_b
   wires = read_wires(input.utf8_lossy()) catch _ { return }
   expect wires.size <= 2
 }
+
+const crib_header = "applicator,count\n"
+
+fn crib_problem(text: Str) -> Text {
+  _ = read_crib(text) catch e { return e.message }
+  "accepted"
+}
+
+test "a crib is read as the reels are, and has none of what it doesn't list" {
+  crib =
+    read_crib("count,applicator,Qty,Qty\r\n2.0, ring\u{a0},A,\r\n\r\n,,,\r\n0,tab,C,\r\n1,None,,")
+  names: List<Name> = ["ring", "tab", "None", "Ring", "pin"]
+  expect names.map(name => Int(crib.count(name))) == [2, 0, 1, 0, 0]
+  expect read_crib(crib_header).counts.is_empty()
+}
+
+test "a count is a whole number from 0 up, and is never filled in" {
+  (cell, problem) = each(
+    ("", "is empty, but must be a whole number"),
+    ("-1", "can't be negative"),
+    ("1.5", "must be a whole number"),
+    ("5.000", "must be a whole number"),
+    ("9223372036854775808", "must be a whole number"),
+  )
+
+  expect crib_problem("{crib_header}pin,1\nring,{cell}") == "count: {problem}, on line 3"
+}
+
+test "a crib needs each of its columns once, and a name in every row" {
+  column = each("applicator", "count")
+  expect crib_problem("{without_column(crib_header, column)}\n1")
+    == "{column}: there's no column with this name, on line 1"
+  expect crib_problem("{column},{crib_header}") == "{column}: two columns have this name, on line 1"
+  expect crib_problem("{crib_header},1") == "applicator: can't be blank, on line 2"
+}
+
+test "a crib can't list none, or an applicator twice, whatever the spaces and counts" {
+  (space, count) = (each("", " ", "\u{a0}"), each(0, 2))
+  expect crib_problem("{crib_header}ring,1\nnone{space},{count}")
+    == "applicator none means a bare end, and can't be listed"
+  expect crib_problem("{crib_header}spade,{count}\nring,1\nspade{space},{count}")
+    == "applicator spade is listed twice"
+}
