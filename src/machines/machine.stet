@@ -1,5 +1,6 @@
 // One cutting machine, which works through a batch and keeps its own timeline.
 import batching/batches { Batch }
+import shop/presses { Presses, is_ready }
 import shop/timeline { ApplicatorChange, End, Timeline, skips_in }
 import shop/wires { Millimeters, Name, Tooling, Wire, bare_end }
 import ./rack { Rack, put_back }
@@ -13,13 +14,13 @@ import ./turns
 internal type Machine {
   number: Int,
   settings: Settings,
-  left: Name? = none,
-  right: Name? = none,
+  presses: Presses = Presses {},
   internal readonly timeline: Timeline = Timeline {},
 }
   // The machine's own record of its applicators is what its timeline shows.
-  claim @left == fitted(@timeline.events, :left) and @right == fitted(@timeline.events, :right)
-  claim @left != bare_end and @right != bare_end
+  claim @presses.left == fitted(@timeline.events, :left)
+  claim @presses.right == fitted(@timeline.events, :right)
+  claim @presses.left != bare_end and @presses.right != bare_end
   claim has_right_applicators(@timeline.events)
 
 internal fn Machine.new(number: Int, settings: Settings) -> Machine { Machine { number, settings } }
@@ -38,7 +39,7 @@ internal fn Machine.run_batch(edit self, rack: Rack, index: Int, batch: Batch) {
   @timeline.record(:take_batch(index), 0)
   var held: Int? = none
   for wire in batch.wires {
-    invariant if held is not none { @has_fitted(batch.tooling) }
+    invariant if held is not none { @presses.are_ready(batch.tooling) }
     invariant adds_cuts(old @timeline.events, @timeline.events, rack.cuts_charged())
     invariant lead_ins_in(@timeline.events)
       == lead_ins_in(old @timeline.events) + rack.lead_ins_charged()
@@ -56,8 +57,8 @@ internal fn Machine.run_batch(edit self, rack: Rack, index: Int, batch: Batch) {
 // The length comes off the reel before any time is spent, so that no applicator is changed for a
 // wire that turns out to have no reel.
 fn Machine.make_wire(edit self, rack: Rack, edit held: Int?, wire: Wire) {
-  proved require if held is not none { @has_fitted(wire.tooling) }
-  claim if held is not none { @has_fitted(wire.tooling) }
+  proved require if held is not none { @presses.are_ready(wire.tooling) }
+  claim if held is not none { @presses.are_ready(wire.tooling) }
   claim wires_in(@timeline.events) == wires_in(old @timeline.events) + [wire]
   claim batches_in(@timeline.events) == batches_in(old @timeline.events)
   claim cuts_in(@timeline.events) == cuts_in(old @timeline.events) + rack.cuts_charged()
@@ -78,7 +79,7 @@ fn Machine.make_wire(edit self, rack: Rack, edit held: Int?, wire: Wire) {
 }
 
 fn Machine.set_up(edit self, reel: Name, tooling: Tooling, lead_in: Millimeters) {
-  claim @has_fitted(tooling)
+  claim @presses.are_ready(tooling)
   claim has_same_work(old @timeline.events, @timeline.events)
   claim lead_ins_in(@timeline.events)
     == lead_ins_in(old @timeline.events) + [(some(reel), Int(lead_in))]
@@ -90,28 +91,21 @@ fn Machine.set_up(edit self, reel: Name, tooling: Tooling, lead_in: Millimeters)
 }
 
 fn Machine.fit(edit self, end: End, to: Name) {
-  claim @left == if end is :left and to != bare_end { to } else { old @left }
-  claim @right == if end is :right and to != bare_end { to } else { old @right }
+  claim @presses.left == if end is :left and to != bare_end { to } else { old @presses.left }
+  claim @presses.right == if end is :right and to != bare_end { to } else { old @presses.right }
   claim if to == bare_end { @timeline == old @timeline }  // It takes no time, and isn't shown.
   claim has_same_work(old @timeline.events, @timeline.events)
   claim lead_ins_in(@timeline.events) == lead_ins_in(old @timeline.events)
 
-  edit applicator = if end is :left { @left } else { @right }
+  edit applicator = if end is :left { @presses.left } else { @presses.right }
   if is_ready(applicator, to) { return }
   change = ApplicatorChange { end, from: replace(edit applicator, to), to }
   @timeline.record(:change_applicator(change), @settings.applicator_change.ms())
 }
 
-fn Machine.has_fitted(self, tooling: Tooling) -> Bool {
-  is_ready(@left, tooling.left) and is_ready(@right, tooling.right)
-}
-
-// Any press will do for a bare end, whether it's empty or fitted.
-fn is_ready(press: Name?, needed: Name) -> Bool { needed == bare_end or press == needed }
-
 fn Machine.cut(edit self, reel: Name, wire: Wire) {
-  require @has_fitted(wire.tooling)
-  proved require @has_fitted(wire.tooling)  // So the check above never fails.
+  require @presses.are_ready(wire.tooling)
+  proved require @presses.are_ready(wire.tooling)  // So the check above never fails.
   claim wires_in(@timeline.events) == wires_in(old @timeline.events) + [wire]
   claim batches_in(@timeline.events) == batches_in(old @timeline.events)
   claim cuts_in(@timeline.events) == cuts_in(old @timeline.events) + [(some(reel), wire)]

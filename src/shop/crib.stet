@@ -1,10 +1,37 @@
-// The applicators that aren't on any machine. When a shift begins, that's all that the shop owns.
+// The applicators that no machine has. When a shift begins, that's all that the shop owns.
 pub module
 
-import ./wires { Name }
+import ./presses { Presses, is_ready }
+import ./wires { Name, Tooling }
 
 pub type Count = Int where it >= 0, "can't be negative"
 
 pub data Crib { counts: Map<Name, Count> }
 
 pub fn Crib.count(self, applicator: Name) -> Count { @counts.get(applicator) else 0 }
+
+// Whether there's an applicator here for each change that these presses need.
+pub fn Crib.can_equip(self, presses: Presses, tooling: Tooling) -> Bool {
+  @has_enough(tooling.left, presses, tooling) and @has_enough(tooling.right, presses, tooling)
+}
+
+// Returns an applicator that there are too few of even for one machine, the left one if both are.
+pub fn Crib.shortage(self, tooling: Tooling) -> Name? {
+  if not @has_enough(tooling.left, Presses {}, tooling) { return tooling.left }
+  if not @has_enough(tooling.right, Presses {}, tooling) { return tooling.right }
+  none
+}
+
+fn Crib.has_enough(self, applicator: Name, presses: Presses, tooling: Tooling) -> Bool {
+  presses.changes_to(applicator, tooling) <= @count(applicator)
+}
+
+// Takes out an applicator for each change that these presses need.
+pub fn Crib.equip(edit self, presses: Presses, tooling: Tooling) {
+  require @can_equip(presses, tooling)
+
+  if not is_ready(presses.left, tooling.left) { @counts[tooling.left] -= 1 }
+  if not is_ready(presses.right, tooling.right) { @counts[tooling.right] -= 1 }
+}
+
+pub fn Crib.put_back(edit self, applicator: Name) { @counts.get_or_insert(applicator, 0) += 1 }
