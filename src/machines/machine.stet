@@ -14,7 +14,7 @@ import ./turns
 internal type Machine {
   number: Int,
   settings: Settings,
-  presses: Presses = Presses {},
+  internal readonly presses: Presses = Presses {},
   internal readonly timeline: Timeline = Timeline {},
 }
   // The machine's own record of its applicators is what its timeline shows.

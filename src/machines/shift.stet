@@ -7,30 +7,11 @@ import shop/outcome { Outcome }
 import shop/reels { Reel }
 import shop/timeline { Timeline, skips_in }
 import ./machine { Machine }
+import ./queue { BatchQueue, Batches }
 import ./rack { Rack, Slots, slots_for }
 import ./rules { adds_cuts, batches_in, finishes_its_batches, has_right_applicators, lead_ins_in }
 import ./settings { Settings }
 import ./turns { Agenda, Turns, take_turns }
-
-shared port Batches = BatchQueue { next }
-
-type BatchQueue { size: Size, taken: Size = 0, given: ProofOnly<List<Int>> = proof_only([]) }
-  claim @taken <= @size and @given == range_list(0, @taken)
-
-// Returns the index of a batch that no machine has had yet.
-fn BatchQueue.next(edit self) -> Int? {
-  claim @size == old @size
-  claim if result is some(index) {
-    0 <= index < @size and not (old @given).has(index) and @given == old @given + [index]
-  } else {
-    @given == old @given and @given == range_list(0, @size)  // Every batch has been given out.
-  }
-
-  if @taken >= @size { return none }
-  @given = proof_only(@given + [@taken])
-  @taken += 1
-  @taken - 1
-}
 
 pub fn run_shift(reels: [Reel], batches: [Batch], settings: Settings) -> Outcome {
   claim result.timelines.size == min(settings.machines, batches.size)
@@ -57,7 +38,7 @@ fn run_machines(reels: [Reel], batches: [Batch], settings: Settings) -> Outcome 
 
   rack = Rack(reels, settings.lead_in)
   working = min(settings.machines, batches.size)  // The others would never get a batch.
-  timelines = with Batches = BatchQueue { size: batches.size }, Turns = Agenda(working) {
+  timelines = with Batches = BatchQueue(batches, none), Turns = Agenda(working) {
     tasks.map_index(working, number => {
       take_turns(number, () => run_machine(number, rack, batches, settings))
     })
@@ -71,7 +52,13 @@ fn run_machines(reels: [Reel], batches: [Batch], settings: Settings) -> Outcome 
 }
 
 // The batches that the queue has given to this machine.
-spec fn batches_given() -> [Int] { Batches.next.calls.filter_map(call => call.result else none) }
+spec fn batches_given() -> [Int] {
+  Batches.next.calls.filter_map(call => if call.result is some(:batch(index)) {
+    index
+  } else {
+    none
+  })
+}
 
 fn run_machine(number: Int, rack: Rack, batches: [Batch], settings: Settings) -> Timeline {
   claim has_right_applicators(result.events)
@@ -79,7 +66,7 @@ fn run_machine(number: Int, rack: Rack, batches: [Batch], settings: Settings) ->
 
   // It takes just the batches that the queue gives it, and only stops when there are no more.
   claim batches_in(result.events) == batches_given()
-  claim last Batches.next returned none
+  claim last Batches.next returned :none_left
 
   // The timeline shows just what the reels were charged for: the same reels, wires and lengths.
   claim adds_cuts([], result.events, rack.cuts_charged())
@@ -89,7 +76,7 @@ fn run_machine(number: Int, rack: Rack, batches: [Batch], settings: Settings) ->
   claim every wire in skips_in(result.events) { rack.has_refused(wire) }
 
   var machine = Machine(number, settings)
-  while Batches.next() is some(index) {
+  while Batches.next(machine.presses) is :batch(index) {
     invariant finishes_its_batches(machine.timeline.events, batches)
     invariant batches_in(machine.timeline.events) == batches_given()
     invariant adds_cuts([], machine.timeline.events, rack.cuts_charged())

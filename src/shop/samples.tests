@@ -1,7 +1,8 @@
-// Wires and reels for every layer's tests. They're drawn from few values, so that generated wires
-// often share a batch, and reels often run out.
+// Wires, reels and cribs for every layer's tests. They're drawn from few values, so that generated
+// wires often share a batch, and reels often run out.
 pub module
 
+import ./crib { Count, Crib }
 import ./reels { Reel }
 import ./wires { Stock, Tooling, Wire }
 
@@ -51,4 +52,8 @@ pub fn reels_of(samples: [SampleReel]) -> List<Reel> {
       sample.length,
     )
   })
+}
+
+pub fn crib_of(rings: Count, forks: Count) -> Crib {
+  Crib { counts: Map.of_pairs([("ring", rings), ("fork", forks)]) }
 }
