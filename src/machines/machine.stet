@@ -3,6 +3,7 @@ import batching/batches { Batch }
 import shop/presses { Presses, is_ready }
 import shop/timeline { ApplicatorChange, End, Timeline, skips_in }
 import shop/wires { Millimeters, Name, Tooling, Wire, bare_end }
+import ./queue { Batches }
 import ./rack { Rack, put_back }
 import ./rules {
   adds_cuts, batches_in, cuts_in, fitted, has_right_applicators, has_same_work, lead_ins_in,
@@ -14,7 +15,7 @@ import ./turns
 internal type Machine {
   number: Int,
   settings: Settings,
-  internal readonly presses: Presses = Presses {},
+  presses: Presses = Presses {},
   internal readonly timeline: Timeline = Timeline {},
 }
   // The machine's own record of its applicators is what its timeline shows.
@@ -25,7 +26,44 @@ internal type Machine {
 
 internal fn Machine.new(number: Int, settings: Settings) -> Machine { Machine { number, settings } }
 
-// It has to be this machine's turn, and it is again when this returns.
+// Returns the index of this machine's next batch, or none if there are no more. Here and in
+// `run_batch`, it has to be this machine's turn, and it is again on return.
+internal fn Machine.get_batch(edit self) -> Int? {
+  match Batches.next(@presses) {
+    :batch(index) => index
+    :must_wait => @wait_for_batch()
+    :none_left => none
+  }
+}
+
+// Waiting machines all have empty presses, so if the lowest can take no batch, nor can the others.
+// That's why only one is recalled at a time, and it recalls the next if it gets a batch.
+fn Machine.wait_for_batch(edit self) -> Int? {
+  @empty_press(:left)
+  @empty_press(:right)
+  turns.recall_one(@number)
+
+  var now = @timeline.end
+  loop {
+    match Batches.next(@presses) {
+      :batch(index) => {
+        if now > @timeline.end { @timeline.record(:wait_for_applicators, now - @timeline.end) }
+        turns.recall_one(@number)
+        return index
+      }
+      :must_wait => now = turns.wait_for_recall(@number)
+      :none_left => return none
+    }
+  }
+}
+
+fn Machine.empty_press(edit self, end: End) {
+  edit press = if end is :left { @presses.left } else { @presses.right }
+  applicator = press.take() else return
+  @timeline.record(:return_applicator(end, applicator), 0)
+  Batches.give_back(applicator)
+}
+
 internal fn Machine.run_batch(edit self, rack: Rack, index: Int, batch: Batch) {
   // Each of the batch's wires is cut or skipped, once and in order, and no other wire is.
   claim wires_in(@timeline.events) == wires_in(old @timeline.events) + batch.wires
@@ -52,6 +90,15 @@ internal fn Machine.run_batch(edit self, rack: Rack, index: Int, batch: Batch) {
   }
 
   put_back(edit held)
+  @give_back_unfitted(batch.tooling)
+}
+
+// The batch's new applicators are only left over if no reel was pulled for it.
+fn Machine.give_back_unfitted(self, tooling: Tooling) {
+  if @presses.are_ready(tooling) { return }
+  if not is_ready(@presses.left, tooling.left) { Batches.give_back(tooling.left) }
+  if not is_ready(@presses.right, tooling.right) { Batches.give_back(tooling.right) }
+  turns.recall_one(@number)
 }
 
 // The length comes off the reel before any time is spent, so that no applicator is changed for a
@@ -101,6 +148,12 @@ fn Machine.fit(edit self, end: End, to: Name) {
   if is_ready(applicator, to) { return }
   change = ApplicatorChange { end, from: replace(edit applicator, to), to }
   @timeline.record(:change_applicator(change), @settings.applicator_change.ms())
+
+  // No other machine can have the old applicator until the change has ended.
+  removed = change.from else return
+  turns.wait_until(@number, @timeline.end)
+  Batches.give_back(removed)
+  turns.recall_one(@number)
 }
 
 fn Machine.cut(edit self, reel: Name, wire: Wire) {

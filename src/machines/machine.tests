@@ -1,6 +1,7 @@
 import batching/batches { make_batches }
 import shop/samples { SampleReel, SampleWire, reels_of, wires_of }
 import shop/timeline { Action, Milliseconds }
+import ./queue { BatchQueue }
 import ./rack { Slots, slots_for }
 import ./turns { Agenda, Turns }
 
@@ -17,9 +18,10 @@ const plain = Settings {
 fn timeline_of(reel_samples: [SampleReel], wires: [Wire]) -> Timeline {
   reels = reels_of(reel_samples)
   rack = Rack(reels, plain.lead_in)
-  with Slots = slots_for(reels), Turns = Agenda(1) {
+  batches = make_batches(wires)
+  with Slots = slots_for(reels), Batches = BatchQueue(batches, none), Turns = Agenda(1) {
     var machine = Machine(0, plain)
-    for index, batch in make_batches(wires) { machine.run_batch(rack, index, batch) }
+    for index, batch in batches { machine.run_batch(rack, index, batch) }
     machine.timeline
   }
 }

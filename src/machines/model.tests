@@ -2,8 +2,9 @@
 // of the program's code.
 import random
 import batching/batches { Batch, make_batches }
+import shop/crib { Count, Crib }
 import shop/reels { Reel }
-import shop/samples { SampleReel, SampleWire, reels_of, wires_of }
+import shop/samples { SampleReel, SampleWire, crib_of, reels_of, wires_of }
 import shop/wires { Name, Stock, Tooling, Wire }
 import ./settings { Settings }
 import ./shift { run_shift }
@@ -13,36 +14,131 @@ type Few = Int where 0 <= it <= 3
 // A cut: when it began, the reel's name and the wire's number.
 type Cut = (i128, Name, Int)
 
+// When a machine took a batch, returned an applicator or began to wait.
+type Note = (i128, Text)
+
 data ModelMachine {
   now: Int = 0,
   to_do: List<Wire> = [],
   reel: Int? = none,
   left: Name? = none,
   right: Name? = none,
-  is_done: Bool = false,
+  unfitted: List<Name> = [],           // out of the crib, for the batch that it has taken
+  coming_off: List<(Int, Name)> = [],  // each with the time when its change ends
+  waiting_since: Int? = none,
+  is_asleep: Bool = false,  // It has finished, or nothing has gone back since it last chose.
   cuts: List<Cut> = [],
+  notes: List<Note> = [],
 }
 
-data Model { machines: List<ModelMachine>, remaining: List<Int> }
+data Model {
+  machines: List<ModelMachine>,
+  remaining: List<Int>,
+  untaken: List<Int>,
+  crib: List<Name>?,  // with an item for each applicator
+}
 
-fn run_model(reels: [Reel], batches: [Batch], settings: Settings) -> Model {
+// The applicators that a machine would have to put on for a batch.
+fn ModelMachine.changes(self, batch: Batch) -> List<Name> {
+  var needed = List<Name>()
+  for (fitted, wanted) in [(@left, batch.tooling.left), (@right, batch.tooling.right)] {
+    if wanted != "none" and fitted != wanted { needed.push(wanted) }
+  }
+
+  needed
+}
+
+fn has_all(crib: [Name], needed: [Name]) -> Bool {
+  needed.all(name => needed.count(other => other == name) <= crib.count(other => other == name))
+}
+
+fn run_model(reels: [Reel], batches: [Batch], settings: Settings, crib: Crib?) -> Model {
   var model = Model {
     machines: List.filled(settings.machines, ModelMachine {}),
     remaining: reels.map(reel => Int(reel.start)),
+    untaken: List.filled_by(batches.size, index => index),
+    crib: crib.map(
+      owned => owned.counts.entry_list().flat_map(it => List.filled(it.value, it.key))
+    ),
   }
 
-  var waiting = batches.map(batch => batch.wires)
+  if model.crib is some(owned) {
+    model.untaken.retain(index => has_all(owned, ModelMachine {}.changes(batches[index])))
+  }
+
   loop {
-    number = model.machines.find_min_by(machine => (machine.is_done, machine.now)) else return model
+    number = model.machines.find_min_by(machine => {
+      (machine.is_asleep, machine.coming_off.first()?.0 else machine.now)
+    }) else return model
+
     edit machine = model.machines[number]
-    if machine.is_done { return model }
-    if machine.to_do.is_empty() {
-      machine.reel = none
-      if waiting.is_empty() { machine.is_done = true } else { machine.to_do = waiting.remove(0) }
-    } else {
+    if machine.is_asleep { return model }
+    if not machine.coming_off.is_empty() {
+      (at, applicator) = machine.coming_off.remove(0)
+      model.give_back([applicator], at)
+    } else if not machine.to_do.is_empty() {
       model.make_next_wire(number, reels, settings)
+    } else if not machine.unfitted.is_empty() {
+      (unfitted, now) = (replace(edit machine.unfitted, []), machine.now)
+      model.give_back(unfitted, now)
+    } else {
+      machine.reel = none
+      model.choose_batch(number, batches)
     }
   }
+}
+
+// Every waiting machine chooses again.
+fn Model.give_back(edit self, applicators: [Name], at: Int) {
+  if applicators.is_empty() { return }
+  if edit @crib is some(crib) { crib.extend(applicators) }
+  for edit machine in @machines {
+    if machine.waiting_since is not none {
+      machine.is_asleep = false
+      machine.now = at
+    }
+  }
+}
+
+fn Model.choose_batch(edit self, number: Int, batches: [Batch]) {
+  edit machine = @machines[number]
+  var choice = @untaken.first()
+  if @crib is some(crib) {
+    possible = @untaken.filter(index => has_all(crib, machine.changes(batches[index])))
+    choice = possible.min_by(index => (machine.changes(batches[index]).size, index))
+  }
+
+  index = choice else {
+    machine.is_asleep = true
+    if not @untaken.is_empty() { @begin_waiting(number) }
+    return
+  }
+
+  if machine.waiting_since.take() is some(since) and since < machine.now {
+    machine.notes.push((since, "wait"))
+  }
+
+  machine.notes.push((machine.now, "take {index}"))
+  machine.to_do = batches[index].wires
+  @untaken.retain(other => other != index)
+  if edit @crib is some(crib) {
+    machine.unfitted = machine.changes(batches[index])
+    for name in machine.unfitted { crib.remove(crib.find(name) else panic("it was there")) }
+  }
+}
+
+fn Model.begin_waiting(edit self, number: Int) {
+  edit machine = @machines[number]
+  now = machine.now
+  machine.waiting_since = machine.waiting_since else now
+  var returned = List<Name>()
+  for (end, press) in [("left", machine.left.take()), ("right", machine.right.take())] {
+    applicator = press else continue
+    machine.notes.push((now, "return {end} {applicator}"))
+    returned.push(applicator)
+  }
+
+  @give_back(returned, now)
 }
 
 fn Model.make_next_wire(edit self, number: Int, reels: [Reel], settings: Settings) {
@@ -57,8 +153,14 @@ fn Model.make_next_wire(edit self, number: Int, reels: [Reel], settings: Setting
     pulled = (free.first() else able.first()) else return
     left = if wire.tooling.left == "none" { machine.left } else { some(wire.tooling.left) }
     right = if wire.tooling.right == "none" { machine.right } else { some(wire.tooling.right) }
-    changes = Int(machine.left != left) + Int(machine.right != right)
-    machine.now += settings.reel_change.ms() + changes * settings.applicator_change.ms()
+    machine.now += settings.reel_change.ms()
+    for (before, after) in [(machine.left, left), (machine.right, right)] {
+      if before == after { continue }
+      machine.now += settings.applicator_change.ms()
+      if before is some(applicator) { machine.coming_off.push((machine.now, applicator)) }
+    }
+
+    machine.unfitted.clear()
     machine.now += (settings.lead_in * 1000).ceil_div(settings.feed_speed)
     machine.reel = pulled
     machine.left = left
@@ -72,22 +174,30 @@ fn Model.make_next_wire(edit self, number: Int, reels: [Reel], settings: Setting
   machine.now += (wire.length * 1000).ceil_div(settings.feed_speed) + settings.cut_time.ms()
 }
 
-fn expect_as_model(reels: [Reel], batches: [Batch], settings: Settings) {
-  outcome = run_shift(reels, batches, settings)
-  model = run_model(reels, batches, settings)
+fn expect_as_model(reels: [Reel], batches: [Batch], settings: Settings, crib: Crib?) {
+  outcome = run_shift(reels, batches, settings, crib)
+  model = run_model(reels, batches, settings, crib)
+  expect model.untaken.is_empty()
   expect outcome.reels.map(reel => Int(reel.remaining)) == model.remaining
   for number, machine in model.machines {
     timeline = outcome.timelines.get(number) else {
-      expect machine.cuts.is_empty()
+      expect machine.cuts.is_empty() and machine.notes.is_empty()
       continue
     }
 
-    var cuts = List<Cut>()
+    var cuts = List<Cut>(), notes = List<Note>()
     for event in timeline.events {
-      if event.action is :cut(reel, wire) { cuts.push((event.at, reel, wire.number)) }
+      match event.action {
+        :cut(reel, wire) => cuts.push((event.at, reel, wire.number))
+        :take_batch(index) => notes.push((event.at, "take {index}"))
+        :return_applicator(end, name) => notes.push((event.at, "return {end} {name}"))
+        :wait_for_applicators => notes.push((event.at, "wait"))
+        else => {}
+      }
     }
 
-    expect cuts == machine.cuts and timeline.end == machine.now
+    expect cuts == machine.cuts and notes == machine.notes
+    expect timeline.end == (machine.waiting_since else machine.now)
   }
 }
 
@@ -98,6 +208,8 @@ test "a shift makes the model's cuts, from the same reels and at the same times"
   lead_in: Few,
   times: [Few; 3],
   is_one_stock: Bool,
+  rings: Few,
+  forks: Few,
 ) {
   // With one color and gauge, all the machines compete for the same reels.
   reels = reels_of(reel_samples.map(reel => {
@@ -117,7 +229,8 @@ test "a shift makes the model's cuts, from the same reels and at the same times"
     applicator_change: times[2] * 1ms,
   }
 
-  expect_as_model(reels, batches, settings)
+  expect_as_model(reels, batches, settings, none)
+  expect_as_model(reels, batches, settings, crib_of(rings, forks))
 }
 
 // Generated lists are short, and the samples' lengths and times are tiny.
@@ -145,5 +258,36 @@ test "so does a day in a real shop, with a dozen machines and reels that run out
     applicator_change: 2m,
   }
 
-  expect_as_model(reels, make_batches(wires), settings)
+  counts = Map.of(applicators[..3], name => (name, Count(rng.below(6))))
+  expect_as_model(reels, make_batches(wires), settings, none)
+  expect_as_model(reels, make_batches(wires), settings, Crib { counts })
+}
+
+// Everything takes 0 to 2 ms, so that changes, returns and choices keep falling on one moment.
+test "so do machines that queue for a few applicators, and often tie" (seed: u16) {
+  var rng = random.new(seed)
+  reels = List.filled_by(3, index => {
+    Reel("R{index}", Stock { color: "c{index}", gauge: "1" }, rng.below(40))
+  })
+
+  applicators: List<Name> = ["A0", "A1", "A2", "A3", "A4", "none"]
+  wires = List.filled_by(50, index => Wire {
+    order: "H1",
+    number: index + 1,
+    stock: Stock { color: "c{rng.below(4)}", gauge: "1" },
+    tooling: Tooling { left: applicators[rng.below(6)], right: applicators[rng.below(6)] },
+    length: 1 + rng.below(2),
+  })
+
+  settings = Settings {
+    machines: 2 + rng.below(7),
+    lead_in: rng.below(2),
+    feed_speed: 1000,
+    cut_time: 0ms,
+    reel_change: rng.below(2) * 1ms,
+    applicator_change: rng.below(3) * 1ms,
+  }
+
+  counts = Map.of(applicators[..5], name => (name, Count(1 + rng.below(3))))
+  expect_as_model(reels, make_batches(wires), settings, Crib { counts })
 }

@@ -95,4 +95,5 @@ fn BatchQueue.choose(self, presses: Presses) -> Tooling? {
   best
 }
 
+// In a shift with no crib, nothing ever asks for what's given back.
 fn BatchQueue.give_back(edit self, applicator: Name) { @crib.put_back(applicator) }

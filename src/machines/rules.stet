@@ -50,10 +50,12 @@ internal spec fn lead_ins_in(events: [Event]) -> [(Name?, Int)] {
   })
 }
 
-// The applicator that the last change at this end put on, or none if there was no change.
+// The applicator that the last change at this end put on, or none if there was no change or it has
+// been returned since.
 internal spec fn fitted(events: [Event], end: End) -> Name? {
   last = events.last() else return none
   if last.action is :change_applicator(change) and change.end == end { return change.to }
+  if last.action is :return_applicator(emptied, _) and emptied == end { return none }
   fitted(events[..events.size - 1], end)
 }
 
@@ -64,7 +66,7 @@ internal spec fn suits(press: Name?, applicator: Name) -> Bool {
 
 // The changes before each cut leave that wire's applicators fitted, at each end that isn't bare.
 // Each change takes off the applicator that was there, and puts on a different one. Neither of them
-// is ever the name of a bare end.
+// is ever the name of a bare end. A return is of the applicator that was there.
 internal spec fn has_right_applicators(events: [Event]) -> Bool {
   every at, event in events {
     match event.action {
@@ -74,6 +76,7 @@ internal spec fn has_right_applicators(events: [Event]) -> Bool {
         and change.from != change.to
         and change.from != "none"
         and change.to != "none"
+      :return_applicator(end, applicator) => fitted(events[..at], end) == applicator
       else => true
     }
   }

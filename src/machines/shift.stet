@@ -3,6 +3,7 @@ pub module
 
 import tasks
 import batching/batches { Batch }
+import shop/crib { Crib }
 import shop/outcome { Outcome }
 import shop/reels { Reel }
 import shop/timeline { Timeline, skips_in }
@@ -13,7 +14,13 @@ import ./rules { adds_cuts, batches_in, finishes_its_batches, has_right_applicat
 import ./settings { Settings }
 import ./turns { Agenda, Turns, take_turns }
 
-pub fn run_shift(reels: [Reel], batches: [Batch], settings: Settings) -> Outcome {
+// With no crib, there are enough applicators for every machine.
+pub fn run_shift(
+  reels: [Reel],
+  batches: [Batch],
+  settings: Settings,
+  crib: Crib? = none,
+) -> Outcome {
   claim result.timelines.size == min(settings.machines, batches.size)
   claim every timeline in result.timelines { has_right_applicators(timeline.events) }
   claim every timeline in result.timelines { finishes_its_batches(timeline.events, batches) }
@@ -26,11 +33,11 @@ pub fn run_shift(reels: [Reel], batches: [Batch], settings: Settings) -> Outcome
   claim never uses Slots.pull except [Rack.draw]
   claim never uses Slots.cut except [Rack.draw]
 
-  with Slots = slots_for(reels) { run_machines(reels, batches, settings) }
+  with Slots = slots_for(reels) { run_machines(reels, batches, settings, crib) }
 }
 
 // The caller provides the reels' slots, so that a test can watch them.
-fn run_machines(reels: [Reel], batches: [Batch], settings: Settings) -> Outcome {
+fn run_machines(reels: [Reel], batches: [Batch], settings: Settings, crib: Crib?) -> Outcome {
   claim result.timelines.size == min(settings.machines, batches.size)
   claim every timeline in result.timelines { has_right_applicators(timeline.events) }
   claim every timeline in result.timelines { finishes_its_batches(timeline.events, batches) }
@@ -38,7 +45,7 @@ fn run_machines(reels: [Reel], batches: [Batch], settings: Settings) -> Outcome 
 
   rack = Rack(reels, settings.lead_in)
   working = min(settings.machines, batches.size)  // The others would never get a batch.
-  timelines = with Batches = BatchQueue(batches, none), Turns = Agenda(working) {
+  timelines = with Batches = BatchQueue(batches, crib), Turns = Agenda(working) {
     tasks.map_index(working, number => {
       take_turns(number, () => run_machine(number, rack, batches, settings))
     })
@@ -76,7 +83,7 @@ fn run_machine(number: Int, rack: Rack, batches: [Batch], settings: Settings) ->
   claim every wire in skips_in(result.events) { rack.has_refused(wire) }
 
   var machine = Machine(number, settings)
-  while Batches.next(machine.presses) is :batch(index) {
+  while machine.get_batch() is some(index) {
     invariant finishes_its_batches(machine.timeline.events, batches)
     invariant batches_in(machine.timeline.events) == batches_given()
     invariant adds_cuts([], machine.timeline.events, rack.cuts_charged())

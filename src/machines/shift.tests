@@ -1,7 +1,7 @@
 import sim
 import batching/batches { make_batches }
-import shop/samples { SampleReel, SampleWire, reels_of, wires_of }
-import shop/timeline { Action }
+import shop/samples { SampleReel, SampleWire, crib_of, reels_of, wires_of }
+import shop/timeline { Action, Milliseconds }
 import shop/wires { Name, Wire }
 
 type Few = Int where 0 <= it <= 3
@@ -64,6 +64,11 @@ fn audit(outcome: Outcome, reels: [Reel], wires: [Wire], lead_in: Int) {
 
           seen.push(wire)
         }
+        :return_applicator(end, applicator) => {
+          edit fitted = if end is :left { left } else { right }
+          expect fitted.take() == applicator
+        }
+        :wait_for_applicators => expect left is none and right is none
       }
     }
   }
@@ -87,6 +92,54 @@ test "the timelines account for every wire and every millimeter" (
 ) {
   (reels, wires) = (reels_of(reel_samples), wires_of(wire_samples))
   audit(run_shift(reels, make_batches(wires), sample.settings()), reels, wires, sample.lead_in)
+}
+
+// The most of this applicator that are fitted at any moment, going by the timelines alone.
+fn most_fitted(outcome: Outcome, applicator: Name, settings: Settings) -> Int {
+  var steps = List<(Milliseconds, Int)>()
+  for timeline in outcome.timelines {
+    for event in timeline.events {
+      if event.action is :change_applicator(change) {
+        if change.to == applicator { steps.push((event.at, 1)) }
+        if change.from == applicator {
+          steps.push((event.at + settings.applicator_change.ms(), -1))
+        }
+      }
+
+      if event.action is :return_applicator(_, returned) and returned == applicator {
+        steps.push((event.at, -1))
+      }
+    }
+  }
+
+  var fitted = 0, most = 0
+  for (_, step) in steps.sorted() {
+    fitted += step
+    most = max(most, fitted)
+  }
+
+  most
+}
+
+fn can_make(wire: Wire, rings: Int, forks: Int) -> Bool {
+  ends = [wire.tooling.left, wire.tooling.right]
+  ends.count(end => end == "ring") <= rings and ends.count(end => end == "fork") <= forks
+}
+
+test "in any order of tasks, no more applicators are fitted than owned, and no machine is stuck" (
+  reel_samples: List<SampleReel>,
+  wire_samples: List<SampleWire>,
+  sample: SampleSettings,
+  rings: Few,
+  forks: Few,
+) {
+  (reels, wires, settings) = (reels_of(reel_samples), wires_of(wire_samples), sample.settings())
+  (batches, crib) = (make_batches(wires), crib_of(rings, forks))
+  outcome = simulate(only: [], () => run_shift(reels, batches, settings, crib))
+  expect outcome == run_shift(reels, batches, settings, crib)
+  expect most_fitted(outcome, "ring", settings) <= rings
+  expect most_fitted(outcome, "fork", settings) <= forks
+  audit(outcome, reels, wires.filter(wire => can_make(wire, rings, forks)), sample.lead_in)
 }
 
 test "two machines share a reel, and the later one finds it spent" {
@@ -144,7 +197,7 @@ test "in any order of tasks, the reels add up at each step and the outcome is th
     always(
       () => every_reel_adds_up(reels, 2),
       () => {
-        simulate(only: [], () => run_machines(reels, batches, settings))
+        simulate(only: [], () => run_machines(reels, batches, settings, none))
       },
     )
   }

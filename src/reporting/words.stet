@@ -26,6 +26,8 @@ internal fn describe(action: Action, batches: [Batch]) -> Text {
     :feed_lead_in(reel, length) => "feed a lead-in of {length} mm from {reel}"
     :cut(reel, wire) => "cut {wire_name(wire)}, {wire.length} mm from {reel}"
     :skip(wire) => "skip {wire_name(wire)}, {wire.length} mm: no reel can supply it"
+    :return_applicator(end, applicator) => "return {end} applicator {applicator}"
+    :wait_for_applicators => "wait for applicators"
   }
 }
 

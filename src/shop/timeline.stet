@@ -9,7 +9,7 @@ pub type Milliseconds = i128
 
 pub type End = left | right
 
-// `from` is none for the first applicator that's fitted at that end.
+// `from` is none if the press at that end is empty.
 pub data ApplicatorChange { end: End, from: Name?, to: Name }
 
 pub type Action =
@@ -19,6 +19,8 @@ pub type Action =
   | feed_lead_in(reel: Name, length: Millimeters)
   | cut(reel: Name, wire: Wire)
   | skip(Wire)  // No reel could supply it.
+  | return_applicator(end: End, applicator: Name)
+  | wait_for_applicators
 
 // An action starts `at` this time, and lasts until the next one starts or the timeline ends.
 pub data Event { at: Milliseconds, action: Action }
