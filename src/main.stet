@@ -50,7 +50,9 @@ fn load<T: Owned>(file: cli.File, parse: fn(Str) -> T fails InvalidSheet) -> T {
 fn dispatch(options: Options) -> Bool {
   claim if succeeds {
     last run_shift returned outcome
-      and result == outcome.timelines.all(timeline => skips_in(timeline.events).is_empty())
+      and result
+        == (outcome.shortages.is_empty()
+          and outcome.timelines.all(timeline => skips_in(timeline.events).is_empty()))
   }
 
   claim if succeeds { io.with_stdout returned _ }  // None of the report was lost.
@@ -66,7 +68,7 @@ fn dispatch(options: Options) -> Bool {
     fail Failure.lost_output("the report is incomplete: {e}")
   }
 
-  outcome.unsupplied().is_empty()
+  outcome.skipped().is_empty() and outcome.shortages.is_empty()
 }
 
 fn report_error(exit_code: u8, message: Str) -> u8 {

@@ -4,7 +4,7 @@ pub module
 import tasks
 import batching/batches { Batch }
 import shop/crib { Crib }
-import shop/outcome { Outcome }
+import shop/outcome { Outcome, Shortage }
 import shop/reels { Reel }
 import shop/timeline { Timeline, skips_in }
 import ./machine { Machine }
@@ -55,7 +55,14 @@ fn run_machines(reels: [Reel], batches: [Batch], settings: Settings, crib: Crib?
     machines: settings.machines,
     timelines,
     reels: List.filled_by(reels.size, slot => Slots.reel(slot)),
+    shortages: if crib is some(owned) { shortages(batches, owned) } else { [] },
   }
+}
+
+fn shortages(batches: [Batch], owned: Crib) -> List<Shortage> {
+  batches.filter_map(batch => {
+    Shortage { applicator: try owned.shortage(batch.tooling), wires: batch.wires }
+  })
 }
 
 // The batches that the queue has given to this machine.

@@ -140,6 +140,8 @@ test "in any order of tasks, no more applicators are fitted than owned, and no m
   expect most_fitted(outcome, "ring", settings) <= rings
   expect most_fitted(outcome, "fork", settings) <= forks
   audit(outcome, reels, wires.filter(wire => can_make(wire, rings, forks)), sample.lead_in)
+  expect outcome.shortages.flat_map(shortage => shortage.wires).sorted_by(wire => wire.number)
+    == wires.filter(wire => not can_make(wire, rings, forks))
 }
 
 test "two machines share a reel, and the later one finds it spent" {

@@ -5,6 +5,7 @@ import unicode { Align }
 import batching/batches { Batch }
 import shop/outcome { Outcome }
 import shop/timeline { Milliseconds, Timeline }
+import shop/wires { Wire }
 import ./words { clock_time, describe, wire_name }
 
 pub fn report(outcome: Outcome, batches: [Batch]) -> Text {
@@ -69,10 +70,20 @@ fn add_reels(edit text: Text, outcome: Outcome) {
 
 fn add_unsupplied(edit text: Text, outcome: Outcome) {
   stocked = Set.of(outcome.reels.map(reel => reel.stock))
-  var wires = outcome.unsupplied()
-  wires.sort_by(wire => (wire.order[..], wire.number))
-  rows = wires.map(wire => {
+  var missing = List<(Wire, Text)>()
+  for wire in take outcome.skipped() {
     why = if stocked.has(wire.stock) { "no reel has enough left" } else { "not in the rack" }
+    missing.push((wire, why))
+  }
+
+  for shortage in outcome.shortages {
+    for wire in shortage.wires {
+      missing.push((wire, "too few of applicator {shortage.applicator}"))
+    }
+  }
+
+  missing.sort_by(((wire, _)) => (wire.order[..], wire.number))
+  rows = missing.map(((wire, why)) => {
     row: List<Text> = [wire_name(wire), wire.stock.color, wire.stock.gauge, "{wire.length}", why]
     row
   })

@@ -1,7 +1,7 @@
 import batching/batches { make_batches }
+import shop/outcome { Shortage }
 import shop/samples { SampleReel, SampleWire, reels_of, wires_of }
 import shop/timeline { ApplicatorChange, End, Event }
-import shop/wires { Wire }
 
 test "an empty shift still has every section" {
   expect report(Outcome { machines: 3, timelines: [], reels: [] }, []) == """
@@ -114,6 +114,23 @@ test "unsupplied wires are listed by their order's name, and then by their numbe
     "dash #2 red thin 5 not in the rack",
     "dash #10 red thin 5 not in the rack",
     "door #1 red thin 5 not in the rack",
+  ]
+}
+
+test "wires that are short of an applicator are listed in order among the others" {
+  wires = wires_of(List.filled(4, SampleWire { length: 5 }))
+  shortages: List<Shortage> = [
+    Shortage { applicator: "fork", wires: [wires[3]] },
+    Shortage { applicator: "ring", wires: [wires[0], wires[2]] },
+  ]
+
+  text =
+    report(Outcome { machines: 1, timelines: [skipping([wires[1]])], reels: [], shortages }, [])
+  expect rows_of(text, "Not supplied") == [
+    "H1 #1 red thin 5 too few of applicator ring",
+    "H1 #2 red thin 5 not in the rack",
+    "H1 #3 red thin 5 too few of applicator ring",
+    "H1 #4 red thin 5 too few of applicator fork",
   ]
 }
 

@@ -2,22 +2,30 @@ pub module
 
 import ./reels { Reel }
 import ./timeline { Timeline, skips_in }
-import ./wires { Wire }
+import ./wires { Name, Wire }
+
+// The wires of a batch that no machine took, because the shop owns too few of this applicator.
+pub data Shortage { applicator: Name, wires: List<Wire> }
 
 // How a shift went. Only the first machines have timelines if there were fewer batches than
 // machines. The reels are in the rack's order, as they were left.
-pub data Outcome { machines: Int, timelines: List<Timeline>, reels: List<Reel> }
+pub data Outcome {
+  machines: Int,
+  timelines: List<Timeline>,
+  reels: List<Reel>,
+  shortages: List<Shortage> = [],
+}
 
 // Returns the wires that no reel could supply.
-pub fn Outcome.unsupplied(self) -> List<Wire> {
+pub fn Outcome.skipped(self) -> List<Wire> {
   claim result == @timelines.flat_map(timeline => skips_in(timeline.events))
 
-  var skipped = List<Wire>()
+  var wires = List<Wire>()
   for timeline in @timelines {
     for event in timeline.events {
-      if event.action is :skip(wire) { skipped.push(wire) }
+      if event.action is :skip(wire) { wires.push(wire) }
     }
   }
 
-  skipped
+  wires
 }
