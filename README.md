@@ -5,9 +5,9 @@ Plans a day in a wire-harness shop. It groups the ordered wires into batches tha
 ## Running it
 
     stet build
-    tmp/main example/reels.csv example/orders.csv --machines 2
+    tmp/main example/reels.csv example/orders.csv --machines 2 --crib example/crib.csv
 
-Both files are CSV with a header, and lengths are whole millimeters.
+The files are CSV with a header, and lengths are whole millimeters.
 
     reel,color,gauge,length_mm
     R1,red,0.5,4000
@@ -15,21 +15,29 @@ Both files are CSV with a header, and lengths are whole millimeters.
     order,color,gauge,length_mm,left_applicator,right_applicator
     door,red,0.5,1800,ring,spade
 
+    applicator,count
+    ring,2
+
 Each row of the orders is one wire, unless they have a `quantity` column. A row then counts as that many copies of itself, one after another, and the file may order 1,000,000 wires in all. Any other heading that reads `quantity` or `qty` with capitals disregarded, such as `Quantity`, is refused. Any other spelling, such as `Qty.` or `count`, is ignored, so each row is then one wire.
 
 A gauge such as `1.0` or `0.50` is read as `1` or `0.5`. The applicator `none` means a bare end, for which the machine changes nothing.
 
-Here is part of the example's report. `dash #3` is the third wire of the order dash.
+The crib lists the applicators that you own, and the plan never has more of one fitted at once. A machine takes the batch with the fewest changes that the crib has applicators for. If there's none, it returns its own and waits. A batch that needs more than you own isn't made, and its wires are listed as not supplied. Without `--crib`, there are enough applicators for every machine, and the batches are taken in order.
 
-    Machine 2
-      0:00:00.000  take batch 3: 2 wires of black 1, applicators ring / ring
-      0:00:00.000  pull reel B1
-      0:00:45.000  fit left applicator ring
-      0:02:45.000  fit right applicator ring
-      0:04:45.000  feed a lead-in of 150 mm from B1
-      0:04:45.075  cut door #2, 1200 mm from B1
-      0:04:46.175  skip dash #3, 1200 mm: no reel can supply it
-      0:04:46.175  finish
+Here is part of the example's report. `dash #4` is the fourth wire of the order dash. The last batch needs a ring, and machine 2 has both, so machine 1 returns its applicators.
+
+    Machine 1
+      0:00:00.000  take batch 1: 1 wire of green 0.5, applicators pin / spade
+      0:00:00.000  skip dash #4, 400 mm: no reel can supply it
+      0:00:00.000  take batch 2: 1 wire of red 0.5, applicators pin / spade
+      0:00:00.000  pull reel R1
+      0:00:45.000  fit left applicator pin
+      0:02:45.000  fit right applicator spade
+      0:04:45.000  feed a lead-in of 150 mm from R1
+      0:04:45.075  cut dash #2, 600 mm from R1
+      0:04:45.875  return left applicator pin
+      0:04:45.875  return right applicator spade
+      0:04:45.875  finish
 
     Reels (mm)
       reel  color  gauge  start  cuts  lead-ins  leftover
@@ -39,6 +47,7 @@ Here is part of the example's report. `dash #3` is the third wire of the order d
 
 | Option | Default | What it sets |
 |-|-|-|
+| `--crib` | no limit | The file of the applicators that you own |
 | `--machines` | 3 | How many machines run side by side |
 | `--lead-in` | 150 | The millimeters fed each time that a reel is pulled |
 | `--feed-speed` | 2000 | The millimeters fed each second |

@@ -1,11 +1,11 @@
-// reelcut REELS ORDERS
+// reelcut REELS ORDERS [--crib CRIB]
 //
-// Reads the two files, batches the wires, simulates the shift and prints its report.
+// Reads the files, batches the wires, simulates the shift and prints its report.
 import cli
 import io
 import system
 import batching/batches { make_batches }
-import loading/sheets { InvalidSheet, read_reels, read_wires }
+import loading/sheets { InvalidSheet, read_crib, read_reels, read_wires }
 import machines/settings { Positive, Settings, WorkTime }
 import machines/shift { run_shift }
 import reporting/report { report }
@@ -17,15 +17,16 @@ data Options {
   reels: cli.File,  // CSV with reel, color, gauge, length_mm
   // CSV with order, color, gauge, length_mm, left_applicator, right_applicator and maybe quantity
   orders: cli.File,
-  machines: Positive = 3,            // how many machines run side by side
-  lead_in: Millimeters = 150,        // millimeters fed each time that a reel is pulled
-  feed_speed: Positive = 2000,       // millimeters fed each second
-  cut_time: WorkTime = 500ms,        // time to cut and crimp a wire once it's fed
-  reel_change: WorkTime = 45s,       // time to pull a reel
+  crib: cli.File?,  // CSV with applicator, count: plan with only the applicators that it lists
+  machines: Positive = 3,  // how many machines run side by side
+  lead_in: Millimeters = 150,  // millimeters fed each time that a reel is pulled
+  feed_speed: Positive = 2000,  // millimeters fed each second
+  cut_time: WorkTime = 500ms,  // time to cut and crimp a wire once it's fed
+  reel_change: WorkTime = 45s,  // time to pull a reel
   applicator_change: WorkTime = 2m,  // time to change one applicator
 }
 
-Options is cli.Cli { reels as "REELS", orders as "ORDERS" }
+Options is cli.Cli { reels as "REELS", orders as "ORDERS", crib as "--crib CRIB" }
 
 fn Options.settings(self) -> Settings {
   Settings {
@@ -63,7 +64,8 @@ fn dispatch(options: Options) -> Bool {
 
   reels = load(options.reels, read_reels)
   batches = make_batches(load(options.orders, read_wires))
-  outcome = run_shift(reels, batches, options.settings())
+  crib = if options.crib is some(file) { some(load(file, read_crib)) } else { none }
+  outcome = run_shift(reels, batches, options.settings(), crib)
   io.with_stdout(print => print(report(outcome, batches))) catch e {
     fail Failure.lost_output("the report is incomplete: {e}")
   }
