@@ -33,6 +33,10 @@ audit_wires() {
       if ($NF == "none") refuse("a bare end needs no applicator")
       fitted[$3] = $NF
     }
+    $2 == "return" {
+      if (fitted[$3] != $5) refuse("that applicator was not on")
+      fitted[$3] = ""
+    }
     $2 == "feed" { fed = $9 }
     $2 == "cut" || $2 == "skip" {
       wire = $3 $4
@@ -98,6 +102,50 @@ check_shift() {
 check_shift 200000 1000 50 20 280000  # A large shop.
 check_shift 20000 2000 1 8 10000      # Many short reels of one wire, so many switches.
 check_shift 20000 100 100 2100 280000 # A machine for each batch, and 21 on each reel.
+
+# Holds the applicators that the timelines show against the crib, at every moment of the shift.
+audit_crib() {
+  awk '
+    function ms(time, part) {
+      split(time, part, /[:.]/)
+      return ((part[1] * 60 + part[2]) * 60 + part[3]) * 1000 + part[4]
+    }
+    $2 == "fit" || $2 == "change" { printf "%.0f 1 %s\n", ms($1), $NF }
+    $2 == "change" { printf "%.0f -1 %s\n", ms($1) + 120000, $6 }
+    $2 == "return" { printf "%.0f -1 %s\n", ms($1), $5 }
+  ' report | sort -k1,1n -k2,2n | awk '
+    FILENAME == "crib.csv" { split($0, cell, ","); owned[cell[1]] = cell[2]; next }
+    (fitted[$3] += $2) > owned[$3] + 0 { print "more are fitted than are owned: " $0; exit 1 }
+  ' crib.csv -
+}
+
+# 50,000 batches of 200 applicator pairs on 20 machines, with two of each applicator. Takes how many
+# of the 250 colors are in the rack, and the exit code.
+check_crib() {
+  awk -v colors="$1" 'BEGIN {
+    print "reel,color,gauge,length_mm" > "reels.csv"
+    for (i = 0; i < colors; i++) print "R" i ",c" i ",0.5,900000" > "reels.csv"
+    print "applicator,count" > "crib.csv"
+    for (i = 0; i < 20; i++) print "A" i ",2" > "crib.csv"
+    print "order,color,gauge,length_mm,left_applicator,right_applicator"
+    for (i = 0; i < 50000; i++)
+      print "H" int(i / 100) ",c" int(i / 200) ",0.5," 100 + i * 7919 % 2901 ",A" i % 20 "," \
+        (i % 200 < 20 ? "none" : "A" int(i % 200 / 20))
+  }' > orders.csv
+
+  code=0
+  timeout 20 "$PROGRAM" reels.csv orders.csv --crib crib.csv --machines 20 > report || code=$?
+  [ $code = "$2" ] || { echo "$*: expected exit code $2, but got $code"; exit 1; }
+  timeout 20 "$PROGRAM" reels.csv orders.csv --crib crib.csv --machines 20 | cmp - report
+
+  audit_wires 20
+  audit_crib
+  grep -q 'wait for applicators' report
+  tail -n 1 report | tr -d , | grep -q "^Cut $(($1 * 200)) of 50000 wires in 50000 batches"
+}
+
+check_crib 250 0
+check_crib 5 1 # Most batches pull no reel, and give their applicators back unfitted.
 
 # The most wires that quantities may order give the report of their rows written out.
 header=order,color,gauge,length_mm,left_applicator,right_applicator
