@@ -3,6 +3,7 @@ import batching/batches { Batch }
 import shop/crib { Crib }
 import shop/presses { Presses }
 import shop/wires { Name, Tooling, bare_end }
+import ./rules { can_make, can_take, changes_for, uses_of }
 
 internal shared port Batches = BatchQueue { next, give_back }
 
@@ -13,18 +14,17 @@ internal type Next = batch(index: Int) | must_wait | none_left
 internal type BatchQueue {
   groups: Map<Tooling, List<Int>>,
   crib: Crib,
-  wanted: ProofOnly<List<Tooling?>>,  // what each batch needs, or none if it can't be made
+  owned: ProofOnly<Crib>,           // the crib as it was when the shift began
+  needs: ProofOnly<List<Tooling>>,  // what each batch needs from it
   given: ProofOnly<List<Int>> = proof_only([]),
 }
   claim every tooling, group in @groups {
     is_descending(group)
-      and every index in group { @is_waiting(index) and @wanted[index] == tooling }
+      and every index in group { @is_waiting(index) and @needs[index] == tooling }
   }
 
-  claim every index, wanted in @wanted {
-    if wanted is some(tooling) and not @given.has(index) {
-      @groups.get(tooling) is some(group) and group.has(index)
-    }
+  claim every index, tooling in @needs {
+    if @is_waiting(index) { @groups.get(tooling) is some(group) and group.has(index) }
   }
 
 spec fn is_descending(group: [Int]) -> Bool {
@@ -35,40 +35,98 @@ spec fn is_descending(group: [Int]) -> Bool {
 
 // The batch can be made, and hasn't been given out.
 spec fn BatchQueue.is_waiting(self, index: Int) -> Bool {
-  0 <= index < @wanted.size and @wanted[index] is not none and not @given.has(index)
+  0 <= index < @needs.size and can_make(@owned, @needs[index]) and not @given.has(index)
 }
+
+// The batch is waiting, and the crib has what these presses need for it.
+spec fn BatchQueue.is_open(self, index: Int, presses: Presses) -> Bool {
+  @is_waiting(index) and can_take(@crib, presses, @needs[index])
+}
+
+// The batch is open, and no open one has fewer changes, or as few and a lower number.
+spec fn BatchQueue.is_best(self, index: Int, presses: Presses) -> Bool {
+  @is_open(index, presses) and every other in 0..@needs.size {
+    if @is_open(other, presses) {
+      (changes_for(presses, @needs[index]), index) <= (changes_for(presses, @needs[other]), other)
+    }
+  }
+}
+
+// These three list what has passed between a machine and the queue. In a claim, they only see the
+// calls that its own function has made.
+internal spec fn batches_given() -> [Int] {
+  Batches.next.calls.flat_map(call => if call.result is some(:batch(index)) { [index] } else { [] })
+}
+
+// Each batch that was given, with the presses that the crib equipped for it.
+internal spec fn loans() -> [(Presses, Int)] {
+  Batches.next.calls.flat_map(call => if call.result is some(:batch(index)) {
+    [(call.args.presses, index)]
+  } else {
+    []
+  })
+}
+
+internal spec fn given_back() -> [Name] {
+  Batches.give_back.calls.map(call => call.args.applicator)
+}
+
+const needs_nothing = Tooling { left: bare_end, right: bare_end }
 
 // Leaves out the batches that the crib has too few applicators for. With no crib, a batch needs
 // nothing from it, just as if both its ends were bare. So they all tie, and are given out in order.
 internal fn BatchQueue.new(batches: [Batch], owned: Crib?) -> BatchQueue {
+  claim result.given == [] and identical(result.crib, result.owned)
+  claim if owned is some(crib) {
+    identical(result.owned, crib) and result.needs == batches.map(batch => batch.tooling)
+  } else {
+    result.needs == batches.map(_ => needs_nothing)
+  }
+
   crib = owned else Crib { counts: Map() }
-  nothing = Tooling { left: bare_end, right: bare_end }
+  spec needs = batches.map(batch => if owned is none { needs_nothing } else { batch.tooling })
   var groups = Map<Tooling, List<Int>>()
   for index, batch in reverse batches {
-    needed = if owned is none { nothing } else { batch.tooling }
+    invariant every tooling, group in groups {
+      is_descending(group)
+        and can_make(crib, tooling)
+        and every other in group { index <= other < needs.size and needs[other] == tooling }
+    }
+
+    invariant every other in index..needs.size {
+      if can_make(crib, needs[other]) {
+        groups.get(needs[other]) is some(group) and group.has(other)
+      }
+    }
+
+    needed = if owned is none { needs_nothing } else { batch.tooling }
     if crib.shortage(needed) is none { groups.get_or_insert(needed, []).push(index) }
   }
 
-  spec wanted = batches.map(batch => {
-    needed = if owned is none { nothing } else { batch.tooling }
-    if crib.shortage(needed) is none { some(needed) } else { none }
-  })
-
-  BatchQueue { groups, crib, wanted: proof_only(wanted) }
+  BatchQueue { groups, crib, owned: proof_only(crib), needs: proof_only(needs) }
 }
 
 // Gives out a batch that no machine has had yet, along with the applicators for its changes.
 fn BatchQueue.next(edit self, presses: Presses) -> Next {
-  claim @wanted == old @wanted
-  claim if result is :batch(index) {
-    (old self).is_waiting(index) and @given == old @given + [index]
-  } else {
-    @given == old @given
+  claim @needs == old @needs and identical(@owned, old @owned)
+  claim match result {
+    :batch(index) => (old self).is_best(index, presses) and @given == old @given + [index]
+    :must_wait => not @groups.is_empty()
+      and every index in 0..@needs.size { not @is_open(index, presses) }
+    :none_left => every index in 0..@needs.size { not @is_waiting(index) }
   }
 
-  claim if result is :none_left {
-    every index in 0..@wanted.size { not @is_waiting(index) }
+  claim if result is :batch(index) {
+    every applicator: Name {
+      @crib.count(applicator)
+        == (old @crib).count(applicator) - uses_of(applicator, presses, @needs[index])
+    }
+  } else {
+    identical(self, old self)
   }
+
+  // Once every applicator is back, a machine with empty presses doesn't have to wait.
+  claim if presses == Presses {} and old @crib == @owned { result is not :must_wait }
 
   if @groups.is_empty() { return :none_left }
   tooling = @choose(presses) else return :must_wait
@@ -83,8 +141,28 @@ fn BatchQueue.next(edit self, presses: Presses) -> Next {
 // Of the groups that the crib can equip these presses for, returns the one with the fewest changes,
 // and then the lowest batch.
 fn BatchQueue.choose(self, presses: Presses) -> Tooling? {
+  claim if result is some(tooling) {
+    @groups.has(tooling) and can_take(@crib, presses, tooling) and every other, _ in @groups {
+      if can_take(@crib, presses, other) { @rank(presses, tooling) <= @rank(presses, other) }
+    }
+  } else {
+    every tooling, _ in @groups { not can_take(@crib, presses, tooling) }
+  }
+
   var best: Tooling? = none, best_rank = (0, 0)
   for tooling, group in @groups {
+    invariant if best is some(chosen) {
+      @groups.has(chosen)
+        and can_take(@crib, presses, chosen)
+        and best_rank == @rank(presses, chosen)
+    }
+
+    invariant every other, _ in @groups {
+      if not _rest.has(other) and can_take(@crib, presses, other) {
+        best is not none and best_rank <= @rank(presses, other)
+      }
+    }
+
     rank = (presses.changes(tooling), group[group.size - 1])
     if (best is none or rank < best_rank) and @crib.can_equip(presses, tooling) {
       best = tooling
@@ -95,5 +173,16 @@ fn BatchQueue.choose(self, presses: Presses) -> Tooling? {
   best
 }
 
+spec fn BatchQueue.rank(self, presses: Presses, tooling: Tooling) -> (Int, Int) {
+  (changes_for(presses, tooling), @groups.get(tooling)?.last() else 0)
+}
+
 // In a shift with no crib, nothing ever asks for what's given back.
-fn BatchQueue.give_back(edit self, applicator: Name) { @crib.put_back(applicator) }
+fn BatchQueue.give_back(edit self, applicator: Name) {
+  claim @needs == old @needs and identical(@owned, old @owned) and @given == old @given
+  claim every name: Name {
+    @crib.count(name) == (old @crib).count(name) + Int(name == applicator)
+  }
+
+  @crib.put_back(applicator)
+}

@@ -1,8 +1,11 @@
-// The words in which claims describe a timeline. They read only its events, as a planner would, and
-// the program never runs them.
+// The words in which claims describe a timeline and a crib. They read only what a planner would
+// see, and the program never runs them.
 import batching/batches { Batch }
+import shop/crib { Crib }
+import shop/outcome { Shortage }
+import shop/presses { Presses }
 import shop/timeline { End, Event, skips_in }
-import shop/wires { Name, Wire }
+import shop/wires { Name, Tooling, Wire }
 
 // The indexes of the batches that these events take.
 internal spec fn batches_in(events: [Event]) -> [Int] {
@@ -80,4 +83,43 @@ internal spec fn has_right_applicators(events: [Event]) -> Bool {
       else => true
     }
   }
+}
+
+// The ends that aren't bare, and don't have the right applicator on.
+internal spec fn changes_for(presses: Presses, tooling: Tooling) -> Int {
+  Int(not suits(presses.left, tooling.left)) + Int(not suits(presses.right, tooling.right))
+}
+
+// How many of this applicator those changes put on.
+internal spec fn uses_of(applicator: Name, presses: Presses, tooling: Tooling) -> Int {
+  Int(applicator == tooling.left and not suits(presses.left, tooling.left))
+    + Int(applicator == tooling.right and not suits(presses.right, tooling.right))
+}
+
+// The crib has an applicator for each of those changes.
+internal spec fn can_take(crib: Crib, presses: Presses, tooling: Tooling) -> Bool {
+  uses_of(tooling.left, presses, tooling) <= crib.count(tooling.left)
+    and uses_of(tooling.right, presses, tooling) <= crib.count(tooling.right)
+}
+
+// The shop owns enough applicators to set up one machine from nothing.
+internal spec fn can_make(owned: Crib, tooling: Tooling) -> Bool {
+  can_take(owned, Presses {}, tooling)
+}
+
+// The shortages are just the batches that can't be made. Each names its batch's left applicator if
+// there are too few of that, and otherwise the right one.
+internal spec fn lists_shortages(shortages: [Shortage], batches: [Batch], crib: Crib?) -> Bool {
+  owned = crib else return shortages.is_empty()
+  shortages.map(shortage => (shortage.applicator, shortage.wires))
+    == batches.filter(batch => not can_make(owned, batch.tooling)).map(batch => {
+      tooling = batch.tooling
+      is_left_short = uses_of(tooling.left, Presses {}, tooling) > owned.count(tooling.left)
+      (if is_left_short { tooling.left } else { tooling.right }, batch.wires)
+    })
+}
+
+// How many of this applicator are on these presses.
+internal spec fn count_on(presses: Presses, applicator: Name) -> Int {
+  Int(presses.left == applicator) + Int(presses.right == applicator)
 }

@@ -5,12 +5,17 @@ import tasks
 import batching/batches { Batch }
 import shop/crib { Crib }
 import shop/outcome { Outcome, Shortage }
+import shop/presses { Presses }
 import shop/reels { Reel }
-import shop/timeline { Timeline, skips_in }
+import shop/timeline { Event, Timeline, skips_in }
+import shop/wires { Name }
 import ./machine { Machine }
-import ./queue { BatchQueue, Batches }
+import ./queue { BatchQueue, Batches, batches_given, given_back, loans }
 import ./rack { Rack, Slots, slots_for }
-import ./rules { adds_cuts, batches_in, finishes_its_batches, has_right_applicators, lead_ins_in }
+import ./rules {
+  adds_cuts, batches_in, count_on, finishes_its_batches, fitted, has_right_applicators, lead_ins_in,
+  lists_shortages, uses_of,
+}
 import ./settings { Settings }
 import ./turns { Agenda, Turns, take_turns }
 
@@ -24,6 +29,8 @@ pub fn run_shift(
   claim result.timelines.size == min(settings.machines, batches.size)
   claim every timeline in result.timelines { has_right_applicators(timeline.events) }
   claim every timeline in result.timelines { finishes_its_batches(timeline.events, batches) }
+
+  claim lists_shortages(result.shortages, batches, crib)
 
   // Each timeline is the one that its machine made, so `run_machine`'s claims hold of it.
   claim every index, timeline in result.timelines { run_machine(number: index) returned timeline }
@@ -42,6 +49,8 @@ fn run_machines(reels: [Reel], batches: [Batch], settings: Settings, crib: Crib?
   claim every timeline in result.timelines { has_right_applicators(timeline.events) }
   claim every timeline in result.timelines { finishes_its_batches(timeline.events, batches) }
   claim every index, timeline in result.timelines { run_machine(number: index) returned timeline }
+  claim before Rack.draw(used, _, _) { used.reels == reels and used.lead_in == settings.lead_in }
+  claim lists_shortages(result.shortages, batches, crib)
 
   rack = Rack(reels, settings.lead_in)
   working = min(settings.machines, batches.size)  // The others would never get a batch.
@@ -60,18 +69,27 @@ fn run_machines(reels: [Reel], batches: [Batch], settings: Settings, crib: Crib?
 }
 
 fn shortages(batches: [Batch], owned: Crib) -> List<Shortage> {
+  claim lists_shortages(result, batches, owned)
+
   batches.filter_map(batch => {
     Shortage { applicator: try owned.shortage(batch.tooling), wires: batch.wires }
   })
 }
 
-// The batches that the queue has given to this machine.
-spec fn batches_given() -> [Int] {
-  Batches.next.calls.filter_map(call => if call.result is some(:batch(index)) {
-    index
-  } else {
-    none
+// How many of this applicator the crib has given to this machine, along with its batches.
+spec fn borrowed(applicator: Name, batches: [Batch]) -> Int {
+  loans().sum(((presses, index)) => {
+    if batches.get(index) is some(batch) { uses_of(applicator, presses, batch.tooling) } else { 0 }
   })
+}
+
+spec fn has_settled(events: [Event], batches: [Batch]) -> Bool {
+  every name: Name {
+    borrowed(name, batches)
+      == given_back().count_of(name)
+        + Int(fitted(events, :left) == name)
+        + Int(fitted(events, :right) == name)
+  }
 }
 
 fn run_machine(number: Int, rack: Rack, batches: [Batch], settings: Settings) -> Timeline {
@@ -89,15 +107,42 @@ fn run_machine(number: Int, rack: Rack, batches: [Batch], settings: Settings) ->
   // A wire is only skipped once every reel of its color and gauge has refused it.
   claim every wire in skips_in(result.events) { rack.has_refused(wire) }
 
+  claim before Rack.draw(used, _, _) { used.reels == rack.reels and used.lead_in == rack.lead_in }
+
+  // Each applicator that the crib gave it has gone back just once, or is still on.
+  claim has_settled(result.events, batches)
+
   var machine = Machine(number, settings)
+  spec var earlier_loans: [(Presses, Int)] = []
   while machine.get_batch() is some(index) {
     invariant finishes_its_batches(machine.timeline.events, batches)
+    invariant loans() == earlier_loans
+    invariant has_settled(machine.timeline.events, batches)
     invariant batches_in(machine.timeline.events) == batches_given()
     invariant adds_cuts([], machine.timeline.events, rack.cuts_charged())
     invariant lead_ins_in(machine.timeline.events) == rack.lead_ins_charged()
     invariant every wire in skips_in(machine.timeline.events) { rack.has_refused(wire) }
 
-    machine.run_batch(rack, index, batches[index])
+    batch = batches[index]
+    spec presses = machine.presses
+    spec earlier_loans += [(presses, index)]
+    prove loans() == earlier_loans
+    prove every name: Name {
+      borrowed(name, batches)
+        == given_back().count_of(name)
+          + count_on(presses, name)
+          + uses_of(name, presses, batch.tooling)
+    }
+
+    machine.run_batch(rack, index, batch)
+    prove every name: Name {
+      borrowed(name, batches) == given_back().count_of(name) + count_on(machine.presses, name)
+    }
+  }
+
+  prove loans() == earlier_loans
+  prove every name: Name {
+    borrowed(name, batches) == given_back().count_of(name) + count_on(machine.presses, name)
   }
 
   machine.timeline

@@ -8,7 +8,11 @@ pub type Count = Int where it >= 0, "can't be negative"
 
 pub data Crib { counts: Map<Name, Count> }
 
-pub fn Crib.count(self, applicator: Name) -> Count { @counts.get(applicator) else 0 }
+pub fn Crib.count(self, applicator: Name) -> Count {
+  claim if @counts.has(applicator) { result == @counts[applicator] } else { result == 0 }
+
+  @counts.get(applicator) else 0
+}
 
 // Whether there's an applicator here for each change that these presses need.
 pub fn Crib.can_equip(self, presses: Presses, tooling: Tooling) -> Bool {
@@ -29,6 +33,9 @@ fn Crib.has_enough(self, applicator: Name, presses: Presses, tooling: Tooling) -
 // Takes out an applicator for each change that these presses need.
 pub fn Crib.equip(edit self, presses: Presses, tooling: Tooling) {
   require @can_equip(presses, tooling)
+  claim every name: Name {
+    @count(name) == (old self).count(name) - presses.changes_to(name, tooling)
+  }
 
   if not is_ready(presses.left, tooling.left) { @counts[tooling.left] -= 1 }
   if not is_ready(presses.right, tooling.right) { @counts[tooling.right] -= 1 }
