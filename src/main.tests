@@ -786,6 +786,25 @@ test "a batch that pulls no reel gives its applicators back, and a machine that 
   })
 }
 
+test "what one machine returns can set several going, in order of their numbers" with scenarios {
+  crib = "applicator,count\nflag,1\npin,1\nring,1\nspade,1\n"
+  cut_list = """
+    order,color,gauge,length_mm,left_applicator,right_applicator
+    jumper,red,1,1000,none,none
+    jumper,black,1,1000,none,none
+    door,red,1,1000,flag,pin
+    door,red,1,1000,pin,ring
+    door,red,1,1000,spade,flag
+    """
+
+  with_tool(() => {
+    timelines = plan_with_crib(cut_list, crib, machines: 3).stdout.split_text("\n\n").list()
+    waits = "0:00:12.100  wait for applicators\n  0:02:12.100  take batch"
+    expect timelines[0].contains("{waits} 4:") and timelines[1].contains("{waits} 5:")
+    expect timelines[2].ends_with("0:02:12.100  return right applicator pin\n  0:02:12.100  finish")
+  })
+}
+
 test "a bad crib is refused with 2, and nothing is printed" with scenarios {
   cut_list = "{order_header}door,red,1,1000,ring,none\n"
   with_tool(() => {
