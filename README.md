@@ -1,6 +1,6 @@
 # reelcut
 
-Plans a day in a wire-harness shop. It groups the ordered wires into batches that share a color, gauge and applicator pair, and simulates several cutting machines that draw on one rack of reels. It prints each machine's timeline, every applicator change, the reels' leftover lengths and the wires that no reel could supply.
+Plans a day in a wire-harness shop. It groups the ordered wires into batches that share a color, gauge and applicator pair, and simulates several cutting machines that draw on one rack of reels. It prints each machine's timeline, every applicator change, the reels' leftover lengths and the wires that couldn't be supplied.
 
 ## Running it
 
@@ -67,32 +67,42 @@ It exits with 0 if every wire was cut, 1 if some weren't supplied (as in the exa
 
 **Batches**
 - Batching puts every wire in exactly one batch. A batch holds just the ordered wires of its color, gauge and applicator pair, as often as they were ordered.
-- The queue of batches never gives one out twice, and only says that it's empty once it has given out them all.
+- The queue of batches never gives one out twice, and only says that it's empty once it has given out all that can be made. Without a crib, that's all of them, in order.
+
+**The crib**
+- The batches that are set aside are just those that need more of an applicator than you own, and the queue gives out none of them. Each is put down to its left applicator if there are too few of that, and otherwise to its right one.
+- The queue only gives a machine a batch if the crib has an applicator for each of its changes, and just those leave the crib. Of such batches, it's the one with the fewest changes, and then the lowest number.
+- A machine is only told to wait if batches remain and it can take none. That never happens if its presses are empty and every applicator is back.
+- Each applicator that a machine got from the crib has gone back just once, or is still on when its timeline ends. It gives back no others.
+- A machine gives back all that it has on before it stands by for others. It only gives back one that it changed after waiting for the time when that change ends. That the machines' turns follow those times is only tested.
 
 **Each machine's timeline**
 - It shows just the batches that the queue gave that machine, which only stops when the queue is empty.
 - It has each wire of those batches once and in order, as cut or as skipped, and no other wire.
 - Its cuts and lead-ins are exactly those that the rack charged that machine for: the same reels, wires and lengths.
 - It skips a wire only if every reel of the wire's color and gauge has refused it. A reel refuses only what it can't cover.
-- The applicator changes that it shows before a cut leave that wire's applicator fitted at each end that isn't bare. Each change takes off the applicator that was on, and puts on a different one. No change is to or from `none`.
+- The applicator changes and returns that it shows before a cut leave that wire's applicator fitted at each end that isn't bare. Each change takes off the applicator that was on, and puts on a different one. No change is to or from `none`. Each return is of the applicator that was on.
 
 **The command**
-- Apart from `--help`, it only exits with 0 or 1 after planning the shift and writing the report without an error. The code is then 0 if no timeline skips a wire, and otherwise 1.
+- Apart from `--help`, it only exits with 0 or 1 after planning the shift and writing the report without an error. The code is then 0 if no timeline skips a wire and no batch was set aside, and otherwise 1.
 - Reading the files, planning and writing the report use neither the time of day nor random numbers.
 
 ## Where the proofs stop
-They follow one machine, and one call of a reel or of the queue, at a time. The prover can't add up what several tasks do to a value that they share, so it isn't proved that all the machines are handed one queue with every batch in it, and one rack with the file's reels, or that the report's reels are that rack's. That leaves three facts about a whole shift that follow from the list above, but are themselves only tested:
-- Each batch is in just one timeline, so each ordered wire is cut or skipped once.
+They follow one machine, and one call of a reel or of the queue, at a time. The prover can't add up what several tasks do to a value that they share, so it isn't proved that all the machines are handed one queue with every batch and the file's crib in it, and one rack with the file's reels, or that the report's reels are that rack's. That leaves four facts about a whole shift that follow from the list above, but are themselves only tested:
+- Each batch is set aside or is in just one timeline, so each ordered wire is cut or listed once.
 - A reel's totals in the report are the sums of its cuts and lead-ins in all the timelines.
 - No reel's leftover could supply a wire that was skipped.
+- At no moment are more of an applicator fitted than you own.
 
 The proofs begin once the files' rows are read, and end at the timelines, before they're turned into text. So what the report shows is only tested, and that includes its list of wires that weren't supplied. The proofs don't say that a shift finishes, or that it never panics. They take it from Stet that each call of a reel or of the queue is one step.
 
 ## What's only tested
-- The three facts above, on generated shifts and in the reports of large ones.
+- The four facts above, on generated shifts and in the reports of large ones.
+- Machines never wait on each other for ever. It's also checked whenever a machine starts to wait that another is still at work, so a mistake there would stop the run with a panic.
 - A file with quantities gives the report and exit code of its rows written out, on generated files and on one that orders a million wires.
 - Machines that race for one reel never get the same length, and the reels add up at every step.
 - A machine pulls a reel and feeds a lead-in from it before it cuts from it.
 - A bare end leaves its press as it is, and takes no time.
-- The choice of reels and the times, which are compared with a plain model, and don't depend on the order in which tasks run. So the same files and options give the same report.
+- The choice of reels, the times, the returns and the waits, and which waiting machine goes first, which are compared with a plain model, and don't depend on the order in which tasks run. So the same files and options give the same report.
 - The order of the batches, the options and their defaults, reading the files, telling which names and gauges are the same and writing the report. A script audits the report of a shift with 200,000 wires against its files. A million wires take about 3 s and 700 MB, or 1 GB if few of them can be supplied.
+- A script audits 50,000 batches of 200 applicator pairs on 20 machines against their crib. That shift takes under a second. Each choice looks at every pair that's left, so with 50,000 different pairs it takes about 5 s.
