@@ -4,6 +4,7 @@ pub module
 import csv
 import unicode
 import shop/crib { Count, Crib }
+import shop/fitted { Fitted }
 import shop/reels { Reel }
 import shop/wires {
   Label, Millimeters, Name, Stock, Tooling, Wire, WireLength, bare_end, is_blank, to_gauge, to_name,
@@ -31,10 +32,12 @@ data WireRow {
 }
 
 data CribRow { applicator: Label, count: Count }
+data FittedRow { machine: Int, left_applicator: Label, right_applicator: Label }
 
 ReelRow is csv.Csv
 WireRow is csv.Csv
 CribRow is csv.Csv
+FittedRow is csv.Csv
 
 pub fn read_reels(text: Str) -> List<Reel> fails InvalidSheet {
   var names = Set<Name>(), reels = List<Reel>()
@@ -64,6 +67,23 @@ pub fn read_crib(text: Str) -> Crib fails InvalidSheet {
   }
 
   Crib { counts }
+}
+
+pub fn read_fitted(text: Str, machines: Int) -> Fitted fails InvalidSheet {
+  var fitted = Fitted()
+  for row in read_rows<FittedRow>(text) {
+    if not (1 <= row.machine <= machines) {
+      fail InvalidSheet { message: "there's no machine {row.machine}, as --machines is {machines}" }
+    }
+
+    if fitted.presses.has(row.machine) {
+      fail InvalidSheet { message: "machine {row.machine} is listed twice" }
+    }
+
+    fitted.set(row.machine, to_name(row.left_applicator), to_name(row.right_applicator))
+  }
+
+  fitted
 }
 
 pub fn read_wires(text: Str) -> List<Wire> fails InvalidSheet {

@@ -1,4 +1,5 @@
 import unicode
+import shop/presses { Presses }
 
 const reel_header = "reel,color,gauge,length_mm\n"
 const wire_header = "order,color,gauge,length_mm,left_applicator,right_applicator\n"
@@ -366,4 +367,51 @@ test "a crib can't list none, or an applicator twice, whatever the spaces and co
     == "applicator none means a bare end, and can't be listed"
   expect crib_problem("{crib_header}spade,{count}\nring,1\nspade{space},{count}")
     == "applicator spade is listed twice"
+}
+
+const fitted_header = "machine,left_applicator,right_applicator\n"
+
+fn fitted_problem(text: Str) -> Text {
+  _ = read_fitted(text, machines: 20) catch e { return e.message }
+  "accepted"
+}
+
+test "what's fitted is read as the reels are, and none or no row means an empty press" {
+  header = "right_applicator,Qty,machine,Qty,left_applicator\r\n"
+  rows = "None,,4,, ring\u{a0}\r\n\r\n,,,,\r\npin,A, 1.0 ,,none\u{a0}\r\nnone,,3,,none"
+  fitted = read_fitted(header + rows, machines: 4)
+  expect fitted.on(1) == Presses { right: "pin" }
+  expect fitted.on(2) == Presses {} and fitted.on(3) == Presses {}
+  expect fitted.on(4) == Presses { left: "ring", right: "None" }
+  expect read_fitted(fitted_header, machines: 1).presses.is_empty()
+}
+
+test "a fitted file needs each of its columns once" {
+  column = each("machine", "left_applicator", "right_applicator")
+  expect fitted_problem("{without_column(fitted_header, column)}\n1,1")
+    == "{column}: there's no column with this name, on line 1"
+  expect fitted_problem("{column},{fitted_header}")
+    == "{column}: two columns have this name, on line 1"
+}
+
+test "a fitted row needs a whole number and two names" {
+  (row, problem) = each(
+    (",ring,pin", "machine: is empty, but must be a whole number"),
+    ("1.5,ring,pin", "machine: must be a whole number"),
+    ("5.000,ring,pin", "machine: must be a whole number"),
+    ("1,,pin", "left_applicator: can't be blank"),
+    ("1,ring, ", "right_applicator: can't be blank"),
+    ("1,ring,\u{a0}", "right_applicator: can't be blank"),
+  )
+
+  expect fitted_problem("{fitted_header}2,pin,pin\n{row}") == "{problem}, on line 3"
+}
+
+test "a machine can't be listed twice or be one that the shop lacks, even with empty presses" {
+  (presses, missing) = (each("ring,pin", "none,none"), each(-1, 0, 21))
+  expect fitted_problem("{fitted_header}1,{presses}\n20,{presses}") == "accepted"
+  expect fitted_problem("{fitted_header}17,{presses}\n2,pin,pin\n17.0,{presses}")
+    == "machine 17 is listed twice"
+  expect fitted_problem("{fitted_header}{missing},{presses}")
+    == "there's no machine {missing}, as --machines is 20"
 }
