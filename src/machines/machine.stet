@@ -16,7 +16,7 @@ internal type Machine {
   number: Int,
   settings: Settings,
   internal readonly presses: Presses = Presses {},
-  internal readonly timeline: Timeline = Timeline {},
+  internal readonly timeline: Timeline,
 }
   // The machine's own record of its applicators is what its timeline shows.
   claim @presses.left == fitted(@timeline.events, :left)
@@ -24,7 +24,9 @@ internal type Machine {
   claim @presses.left != bare_end and @presses.right != bare_end
   claim has_right_applicators(@timeline.events)
 
-internal fn Machine.new(number: Int, settings: Settings) -> Machine { Machine { number, settings } }
+internal fn Machine.new(number: Int, settings: Settings) -> Machine {
+  Machine { number, settings, timeline: Timeline { machine: number } }
+}
 
 // Returns the index of this machine's next batch, or none if there are no more. Here and in
 // `run_batch`, it has to be this machine's turn, and it is again on return.

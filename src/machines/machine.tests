@@ -19,8 +19,8 @@ fn timeline_of(reel_samples: [SampleReel], wires: [Wire]) -> Timeline {
   reels = reels_of(reel_samples)
   rack = Rack(reels, plain.lead_in)
   batches = make_batches(wires)
-  with Slots = slots_for(reels), Batches = BatchQueue(batches, none), Turns = Agenda(1) {
-    var machine = Machine(0, plain)
+  with Slots = slots_for(reels), Batches = BatchQueue(batches, none), Turns = Agenda([1]) {
+    var machine = Machine(1, plain)
     for index, batch in batches { machine.run_batch(rack, index, batch) }
     machine.timeline
   }

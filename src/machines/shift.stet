@@ -33,7 +33,9 @@ pub fn run_shift(
   claim lists_shortages(result.shortages, batches, crib)
 
   // Each timeline is the one that its machine made, so `run_machine`'s claims hold of it.
-  claim every index, timeline in result.timelines { run_machine(number: index) returned timeline }
+  claim every timeline in result.timelines {
+    run_machine(number: timeline.machine) returned timeline
+  }
 
   // Every machine draws from these reels, and with the lead-in that was set.
   claim before Rack.draw(rack, _, _) { rack.reels == reels and rack.lead_in == settings.lead_in }
@@ -48,14 +50,19 @@ fn run_machines(reels: [Reel], batches: [Batch], settings: Settings, crib: Crib?
   claim result.timelines.size == min(settings.machines, batches.size)
   claim every timeline in result.timelines { has_right_applicators(timeline.events) }
   claim every timeline in result.timelines { finishes_its_batches(timeline.events, batches) }
-  claim every index, timeline in result.timelines { run_machine(number: index) returned timeline }
+  claim every timeline in result.timelines {
+    run_machine(number: timeline.machine) returned timeline
+  }
+
   claim before Rack.draw(used, _, _) { used.reels == reels and used.lead_in == settings.lead_in }
   claim lists_shortages(result.shortages, batches, crib)
 
   rack = Rack(reels, settings.lead_in)
-  working = min(settings.machines, batches.size)  // The others would never get a batch.
+
+  // The others would never get a batch.
+  working = List.filled_by(min(settings.machines, batches.size), index => index + 1)
   timelines = with Batches = BatchQueue(batches, crib), Turns = Agenda(working) {
-    tasks.map_index(working, number => {
+    tasks.map(working, number => {
       take_turns(number, () => run_machine(number, rack, batches, settings))
     })
   }

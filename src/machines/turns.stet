@@ -7,7 +7,11 @@ internal shared port Turns = Agenda { book, stand_by, recall, leave, is_due, now
 
 // Each machine that hasn't left either has one booking or is on standby. It's the first booking's
 // turn.
-internal type Agenda { bookings: Heap<Booking>, on_standby: Heap<Int>, bells: List<tasks.Notify> }
+internal type Agenda {
+  bookings: Heap<Booking>,
+  on_standby: Heap<Int>,
+  bells: Map<Int, tasks.Notify>,
+}
 
 type Booking { at: Milliseconds, machine: Int }
 
@@ -16,12 +20,12 @@ fn is_earlier(a: Booking, b: Booking) -> Bool { (a.at, a.machine) < (b.at, b.mac
 
 fn is_lower(a: Int, b: Int) -> Bool { a < b }
 
-// Machines are counted from 0, and all start at time 0.
-internal fn Agenda.new(machines: Size) -> Agenda {
+// The machines with these numbers all start at time 0.
+internal fn Agenda.new(machines: [Int]) -> Agenda {
   Agenda {
-    bookings: Heap.of(List.filled_by(machines, machine => Booking { at: 0, machine }), is_earlier),
+    bookings: Heap.of(machines.map(machine => Booking { at: 0, machine }), is_earlier),
     on_standby: Heap(),
-    bells: List.filled_by(machines, _ => tasks.Notify.new()),
+    bells: Map.of(machines, machine => (machine, tasks.Notify.new())),
   }
 }
 

@@ -9,7 +9,7 @@ fn Sightings.all(self) -> List<(Int, Int)> { @list }
 
 // Each machine waits out its pauses in turn. Returns the time and the machine of each turn.
 fn turns_taken(pauses: [List<Pause>]) -> List<(Int, Int)> {
-  with Turns = Agenda(pauses.size), Seen = Sightings {} {
+  with Turns = Agenda(List.filled_by(pauses.size, machine => machine)), Seen = Sightings {} {
     tasks.each_index(pauses.size, machine => take_turns(machine, () => {
       var now = 0
       for pause in pauses[machine] {
@@ -36,7 +36,7 @@ test "every turn is taken, and time never goes back" (pauses: List<List<Pause>>)
 
 // Machine 2 recalls one of the others at each of these times, and then leaves at time 9.
 fn turns_after_recalls(times: [Int]) -> List<(Int, Int)> {
-  with Turns = Agenda(4), Seen = Sightings {} {
+  with Turns = Agenda([0, 1, 2, 3]), Seen = Sightings {} {
     tasks.each_index(4, machine => take_turns(machine, () => {
       if machine != 2 {
         Seen.add(Int(wait_for_recall(machine)), machine)

@@ -10,8 +10,7 @@ import ./words { clock_time, describe, wire_name }
 
 pub fn report(outcome: Outcome, batches: [Batch]) -> Text {
   var text = ""
-  for index, timeline in outcome.timelines { add_timeline(edit text, index + 1, timeline, batches) }
-  add_idle_machines(edit text, outcome.timelines.size + 1, outcome.machines)
+  add_machines(edit text, outcome, batches)
   add_applicator_changes(edit text, outcome)
   add_reels(edit text, outcome)
   add_unsupplied(edit text, outcome)
@@ -19,7 +18,21 @@ pub fn report(outcome: Outcome, batches: [Batch]) -> Text {
   text
 }
 
-fn add_timeline(edit text: Text, machine: Int, timeline: Timeline, batches: [Batch]) {
+// Beyond the number of batches, each run of idle machines shares a heading.
+fn add_machines(edit text: Text, outcome: Outcome, batches: [Batch]) {
+  var shown = 0
+  for timeline in outcome.timelines {
+    if timeline.machine > batches.size and timeline.events.is_empty() { continue }
+    add_idle_machines(edit text, shown + 1, timeline.machine - 1)
+    add_timeline(edit text, timeline, batches)
+    shown = timeline.machine
+  }
+
+  if shown < outcome.machines { add_idle_machines(edit text, shown + 1, outcome.machines) }
+}
+
+fn add_timeline(edit text: Text, timeline: Timeline, batches: [Batch]) {
+  machine = timeline.machine
   if timeline.events.is_empty() { return add_idle_machines(edit text, machine, machine) }
 
   end = clock_time(timeline.end)
@@ -39,12 +52,12 @@ fn add_idle_machines(edit text: Text, first: Int, last: Int) {
 
 fn add_applicator_changes(edit text: Text, outcome: Outcome) {
   var changes = List<(Milliseconds, List<Text>)>()
-  for index, timeline in outcome.timelines {
+  for timeline in outcome.timelines {
     for event in timeline.events {
       :change_applicator(change) = event.action else continue
       from = change.from else "-"
       changes.push(
-        (event.at, [clock_time(event.at), "{index + 1}", "{change.end}", from, change.to])
+        (event.at, [clock_time(event.at), "{timeline.machine}", "{change.end}", from, change.to])
       )
     }
   }

@@ -34,6 +34,7 @@ test "the tables gather what the timelines show, by time and by wire" {
 
   refit = ApplicatorChange { end: :right, from: "fork", to: "ring" }
   first = Timeline {
+    machine: 1,
     events: [
       Event { at: 0, action: :take_batch(0) },
       Event { at: 0, action: :skip(wires[2]) },
@@ -43,6 +44,7 @@ test "the tables gather what the timelines show, by time and by wire" {
   }
 
   second = Timeline {
+    machine: 2,
     events: [
       Event { at: 0, action: :take_batch(1) },
       Event { at: 0, action: :skip(wires[0]) },
@@ -54,7 +56,7 @@ test "the tables gather what the timelines show, by time and by wire" {
     end: 36_000_000,
   }
 
-  outcome = Outcome { machines: 3, timelines: [first, second, Timeline {}], reels }
+  outcome = Outcome { machines: 3, timelines: [first, second, Timeline { machine: 3 }], reels }
   expect report(outcome, make_batches(wires)) == """
     Machine 1
       0:00:00.000  take batch 1: 1 wire of blue thin, applicators ring / ring
@@ -100,14 +102,14 @@ fn rows_of(text: Str, title: Str) -> List<Text> {
   section.lines()[2..].map(line => line.words().list().join(" "))
 }
 
-fn skipping(wires: [Wire]) -> Timeline {
-  Timeline { events: wires.map(wire => Event { at: 0, action: :skip(wire) }) }
+fn skipping(wires: [Wire], machine: Int = 1) -> Timeline {
+  Timeline { machine, events: wires.map(wire => Event { at: 0, action: :skip(wire) }) }
 }
 
 test "unsupplied wires are listed by their order's name, and then by their number" {
   wire = wires_of([SampleWire { length: 5 }])[0]
   first = skipping([Wire { ..wire, order: "door" }, Wire { ..wire, order: "dash", number: 10 }])
-  second = skipping([Wire { ..wire, order: "dash", number: 2 }, Wire { ..wire, order: "Roof" }])
+  second = skipping([Wire { ..wire, order: "dash", number: 2 }, Wire { ..wire, order: "Roof" }], 2)
   text = report(Outcome { machines: 2, timelines: [first, second], reels: [] }, [])
   expect rows_of(text, "Not supplied") == [
     "Roof #1 red thin 5 not in the rack",
@@ -153,13 +155,13 @@ test "a wire is in the rack only if one reel has both its color and its gauge, e
   ]
 }
 
-fn fitting_at(times: [Milliseconds], end: End) -> Timeline {
+fn fitting_at(machine: Int, times: [Milliseconds], end: End) -> Timeline {
   change = ApplicatorChange { end, from: none, to: "ring" }
-  Timeline { events: times.map(at => Event { at, action: :change_applicator(change) }) }
+  Timeline { machine, events: times.map(at => Event { at, action: :change_applicator(change) }) }
 }
 
 test "applicator changes are listed by time, and then by machine" {
-  timelines = [fitting_at([0, 36_000_000], :right), fitting_at([0, 7_200_000], :left)]
+  timelines = [fitting_at(1, [0, 36_000_000], :right), fitting_at(2, [0, 7_200_000], :left)]
   text = report(Outcome { machines: 2, timelines, reels: [] }, [])
   expect rows_of(text, "Applicator changes") == [
     "0:00:00.000 1 right - ring",
@@ -177,7 +179,31 @@ test "every reel is listed in the rack's order, even if it's empty or unused" {
 
 test "the summary's counts have commas" {
   wires = wires_of(List.filled(1000, SampleWire { length: 1 }))
-  timeline = Timeline { events: wires.map(wire => Event { at: 0, action: :cut("R1", wire) }) }
+  timeline = Timeline {
+    machine: 1,
+    events: wires.map(wire => Event { at: 0, action: :cut("R1", wire) }),
+  }
+
   text = report(Outcome { machines: 1, timelines: [timeline], reels: [] }, make_batches(wires))
   expect text.ends_with("\nCut 1,000 of 1,000 wires in 1 batch, in 0:00:00.000.\n")
+}
+
+test "beyond the number of batches, only a machine that does something has a heading to itself" {
+  batches =
+    make_batches(wires_of([SampleWire { length: 5 }, SampleWire { length: 5, left: :fork }]))
+  last = Int.max_value()
+  timelines = [
+    Timeline { machine: 1 },
+    Timeline { machine: 2 },
+    Timeline { machine: 4 },
+    fitting_at(6, [0], :left),
+    Timeline { machine: 8 },
+    fitting_at(last, [0], :right),
+  ]
+
+  text = report(Outcome { machines: last, timelines, reels: [] }, batches)
+  expect text.lines().filter(line => line.starts_with("Machine")).join(", ")
+    == "Machine 1, Machine 2, Machines 3 to 5, Machine 6, Machines 7 to {last - 1}, Machine {last}"
+  expect rows_of(text, "Applicator changes")
+    == ["0:00:00.000 6 left - ring", "0:00:00.000 {last} right - ring"]
 }

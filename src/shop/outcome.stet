@@ -7,8 +7,8 @@ import ./wires { Name, Wire }
 // The wires of a batch that no machine took, because the shop owns too few of this applicator.
 pub data Shortage { applicator: Name, wires: List<Wire> }
 
-// How a shift went. Only the first machines have timelines if there were fewer batches than
-// machines. The reels are in the rack's order, as they were left.
+// How a shift went. The timelines are in order of machine, and one that has none was idle. The
+// reels are in the rack's order, as they were left.
 pub data Outcome {
   machines: Int,
   timelines: List<Timeline>,

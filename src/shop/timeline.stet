@@ -25,7 +25,8 @@ pub type Action =
 // An action starts `at` this time, and lasts until the next one starts or the timeline ends.
 pub data Event { at: Milliseconds, action: Action }
 
-pub data Timeline { events: List<Event> = [], end: Milliseconds = 0 }
+// Machines are numbered from 1.
+pub data Timeline { machine: Int, events: List<Event> = [], end: Milliseconds = 0 }
 
 // Adds an action that starts when the last one ends.
 pub fn Timeline.record(edit self, take action: Action, duration: Milliseconds) {
