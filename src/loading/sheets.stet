@@ -69,7 +69,8 @@ pub fn read_crib(text: Str) -> Crib fails InvalidSheet {
   Crib { counts }
 }
 
-pub fn read_fitted(text: Str, machines: Int) -> Fitted fails InvalidSheet {
+// With a crib, what's fitted has to be among what it lists.
+pub fn read_fitted(text: Str, machines: Int, crib: Crib? = none) -> Fitted fails InvalidSheet {
   var fitted = Fitted()
   for row in read_rows<FittedRow>(text) {
     if not (1 <= row.machine <= machines) {
@@ -81,6 +82,14 @@ pub fn read_fitted(text: Str, machines: Int) -> Fitted fails InvalidSheet {
     }
 
     fitted.set(row.machine, to_name(row.left_applicator), to_name(row.right_applicator))
+  }
+
+  applicators = fitted.applicators()
+  if crib is some(owned) and owned.first_lacking(applicators) is some(name) {
+    presses = applicators.count(other => other == name).with_noun("press", "presses")
+    fail InvalidSheet {
+      message: "applicator {name} is on {presses}, but the crib lists {owned.count(name)}",
+    }
   }
 
   fitted

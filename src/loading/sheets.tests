@@ -371,8 +371,8 @@ test "a crib can't list none, or an applicator twice, whatever the spaces and co
 
 const fitted_header = "machine,left_applicator,right_applicator\n"
 
-fn fitted_problem(text: Str) -> Text {
-  _ = read_fitted(text, machines: 20) catch e { return e.message }
+fn fitted_problem(text: Str, crib: Crib? = none) -> Text {
+  _ = read_fitted(text, machines: 20, crib: crib) catch e { return e.message }
   "accepted"
 }
 
@@ -414,4 +414,14 @@ test "a machine can't be listed twice or be one that the shop lacks, even with e
     == "machine 17 is listed twice"
   expect fitted_problem("{fitted_header}{missing},{presses}")
     == "there's no machine {missing}, as --machines is 20"
+}
+
+test "with a crib, no more of an applicator can be fitted than it lists" {
+  crib = read_crib("{crib_header}ring,2\ntab,0")
+  expect fitted_problem("{fitted_header}1,ring,none\n9,none,ring", crib) == "accepted"
+  expect fitted_problem("{fitted_header}1,ring,ring\n9,none,ring", crib)
+    == "applicator ring is on 3 presses, but the crib lists 2"
+  unowned = each("tab", "pin")
+  expect fitted_problem("{fitted_header}1,ring,{unowned}", crib)
+    == "applicator {unowned} is on 1 press, but the crib lists 0"
 }

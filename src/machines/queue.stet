@@ -14,7 +14,7 @@ internal type Next = batch(index: Int) | must_wait | none_left
 internal type BatchQueue {
   groups: Map<Tooling, List<Int>>,
   crib: Crib,
-  owned: ProofOnly<Crib>,           // the crib as it was when the shift began
+  owned: ProofOnly<Crib>,           // what's in the crib or on a machine
   needs: ProofOnly<List<Tooling>>,  // what each batch needs from it
   given: ProofOnly<List<Int>> = proof_only([]),
 }
@@ -75,12 +75,17 @@ const needs_nothing = Tooling { left: bare_end, right: bare_end }
 
 // Leaves out the batches that the crib has too few applicators for. With no crib, a batch needs
 // nothing from it, just as if both its ends were bare. So they all tie, and are given out in order.
-internal fn BatchQueue.new(batches: [Batch], owned: Crib?) -> BatchQueue {
-  claim result.given == [] and identical(result.crib, result.owned)
+// The applicators that are `already_on` the machines are owned, but start out of the crib.
+internal fn BatchQueue.new(batches: [Batch], owned: Crib?, already_on: [Name] = []) -> BatchQueue {
+  claim result.given == []
   claim if owned is some(crib) {
-    identical(result.owned, crib) and result.needs == batches.map(batch => batch.tooling)
+    identical(result.owned, crib)
+      and result.needs == batches.map(batch => batch.tooling)
+      and every name: Name {
+        result.crib.count(name) + already_on.count_of(name) == crib.count(name)
+      }
   } else {
-    result.needs == batches.map(_ => needs_nothing)
+    identical(result.crib, result.owned) and result.needs == batches.map(_ => needs_nothing)
   }
 
   crib = owned else Crib { counts: Map() }
@@ -103,7 +108,9 @@ internal fn BatchQueue.new(batches: [Batch], owned: Crib?) -> BatchQueue {
     if crib.shortage(needed) is none { groups.get_or_insert(needed, []).push(index) }
   }
 
-  BatchQueue { groups, crib, owned: proof_only(crib), needs: proof_only(needs) }
+  var in_crib = crib
+  if owned is not none { in_crib.take_out(already_on) }
+  BatchQueue { groups, crib: in_crib, owned: proof_only(crib), needs: proof_only(needs) }
 }
 
 // Gives out a batch that no machine has had yet, along with the applicators for its changes.

@@ -41,3 +41,13 @@ test "a batch that needs more than the shop owns is never given out or waited fo
   expect queue.next(empty) == :batch(1)
   expect queue.next(Presses { left: "ring" }) == :none_left
 }
+
+test "an applicator that's already on a machine is owned, but isn't in the crib" {
+  batches = batches_of([(:ring, :bare), (:ring, :ring)])
+  var queue = BatchQueue(batches, crib_of(rings: 2, forks: 0), already_on: ["ring", "ring"])
+  expect queue.next(empty) == :must_wait
+  expect queue.next(Presses { left: "ring" }) == :batch(0)
+  expect queue.next(Presses { left: "ring" }) == :must_wait
+  queue.give_back("ring")
+  expect queue.next(Presses { left: "ring" }) == :batch(1)
+}

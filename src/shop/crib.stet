@@ -1,4 +1,4 @@
-// The applicators that no machine has. When a shift begins, that's all that the shop owns.
+// The applicators that no machine has. As it's read from its file, it's all that the shop owns.
 pub module
 
 import ./presses { Presses, is_ready }
@@ -28,6 +28,23 @@ pub fn Crib.shortage(self, tooling: Tooling) -> Name? {
 
 fn Crib.has_enough(self, applicator: Name, presses: Presses, tooling: Tooling) -> Bool {
   presses.changes_to(applicator, tooling) <= @count(applicator)
+}
+
+// Returns an applicator that's in this list more often than it's here.
+pub fn Crib.first_lacking(self, applicators: [Name]) -> Name? {
+  var wanted = Map<Name, Int>()
+  for name in applicators {
+    wanted.increment(name)
+    if wanted[name] > @count(name) { return name }
+  }
+
+  none
+}
+
+pub fn Crib.take_out(edit self, applicators: [Name]) {
+  require @first_lacking(applicators) is none
+
+  for name in applicators { @counts[name] -= 1 }
 }
 
 // Takes out an applicator for each change that these presses need.

@@ -32,3 +32,12 @@ test "only the applicators that are changed to leave the crib" {
   crib.put_back("ring")
   expect crib == crib_of(1, 1)
 }
+
+test "applicators can be taken out together if there are enough of each" {
+  var crib = crib_of(2, 1)
+  expect crib.first_lacking(["ring", "pin", "ring", "ring"]) == "ring"
+  expect crib.first_lacking(["ring", "tab"]) == "tab"
+  expect crib.first_lacking(["ring", "pin", "ring"]) is none
+  crib.take_out(["ring", "pin"])
+  expect crib == crib_of(1, 0)
+}

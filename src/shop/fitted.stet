@@ -21,3 +21,8 @@ fn press_with(name: Name) -> Name? {
 }
 
 pub fn Fitted.on(self, machine: Int) -> Presses { @presses.get(machine) else Presses {} }
+
+// Has an item for each press that isn't empty.
+pub fn Fitted.applicators(self) -> List<Name> {
+  @presses.values().flat_map(on => [on.left, on.right].filter_map(press => press))
+}
