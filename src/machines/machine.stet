@@ -6,8 +6,8 @@ import shop/wires { Millimeters, Name, Tooling, Wire, bare_end }
 import ./queue { Batches, batches_given, given_back, loans }
 import ./rack { Rack, put_back }
 import ./rules {
-  adds_cuts, batches_in, count_on, cuts_in, fitted, has_right_applicators, has_same_work,
-  lead_ins_in, uses_of, wires_in,
+  adds_cuts, batches_in, count_on, cuts_in, has_right_applicators, has_same_work, lead_ins_in,
+  press_after, uses_of, wires_in,
 }
 import ./settings { Settings }
 import ./turns
@@ -15,17 +15,26 @@ import ./turns
 internal type Machine {
   number: Int,
   settings: Settings,
-  internal readonly presses: Presses = Presses {},
+  internal readonly start: ProofOnly<Presses>,  // what it had on when the shift began
+  internal readonly presses: Presses,
   internal readonly timeline: Timeline,
 }
   // The machine's own record of its applicators is what its timeline shows.
-  claim @presses.left == fitted(@timeline.events, :left)
-  claim @presses.right == fitted(@timeline.events, :right)
+  claim @presses.left == press_after(@start, @timeline.events, :left)
+  claim @presses.right == press_after(@start, @timeline.events, :right)
   claim @presses.left != bare_end and @presses.right != bare_end
-  claim has_right_applicators(@timeline.events)
+  claim has_right_applicators(@start, @timeline.events)
 
-internal fn Machine.new(number: Int, settings: Settings) -> Machine {
-  Machine { number, settings, timeline: Timeline { machine: number } }
+internal fn Machine.new(number: Int, settings: Settings, take start: Presses) -> Machine {
+  proved require start.left != bare_end and start.right != bare_end
+
+  Machine {
+    number,
+    settings,
+    start: proof_only(start),
+    presses: start,
+    timeline: Timeline { machine: number },
+  }
 }
 
 // Returns the index of this machine's next batch, or none if there are no more. Here and in
@@ -94,7 +103,8 @@ fn Machine.empty_press(edit self, end: End) {
       Presses { ..old @presses, right: none }
     }
 
-  claim given_back() == if fitted(old @timeline.events, end) is some(name) { [name] } else { [] }
+  claim given_back()
+    == if press_after(old @start, old @timeline.events, end) is some(name) { [name] } else { [] }
   claim has_same_work(old @timeline.events, @timeline.events)
   claim lead_ins_in(@timeline.events) == lead_ins_in(old @timeline.events)
 
@@ -214,11 +224,13 @@ fn Machine.fit(edit self, end: End, to: Name) {
 
   // Just the applicator that comes off goes back, and not until the change has ended.
   claim given_back()
-    == if fitted(old @timeline.events, end) is some(name) and to != bare_end and to != name {
-      [name]
-    } else {
-      []
-    }
+    == if press_after(old @start, old @timeline.events, end) is some(name)
+        and to != bare_end
+        and to != name {
+          [name]
+        } else {
+          []
+        }
 
   claim before Batches.give_back(_) {
     turns.wait_until(

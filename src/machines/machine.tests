@@ -15,12 +15,12 @@ const plain = Settings {
   applicator_change: 10s,
 }
 
-fn timeline_of(reel_samples: [SampleReel], wires: [Wire]) -> Timeline {
+fn timeline_of(reel_samples: [SampleReel], wires: [Wire], start: Presses = Presses {}) -> Timeline {
   reels = reels_of(reel_samples)
   rack = Rack(reels, plain.lead_in)
   batches = make_batches(wires)
   with Slots = slots_for(reels), Batches = BatchQueue(batches, none), Turns = Agenda([1]) {
-    var machine = Machine(1, plain)
+    var machine = Machine(1, plain, start)
     for index, batch in batches { machine.run_batch(rack, index, batch) }
     machine.timeline
   }
@@ -74,4 +74,19 @@ test "a batch that no reel can supply takes no time, and changes no applicator" 
 test "feeding time is rounded up to a millisecond" {
   fast = Settings { ..plain, feed_speed: 3000 }
   expect [0, 1, 3, 4].map(length => fast.feed_time(length)) == [0, 1, 1, 2]
+}
+
+test "a machine only changes the end that didn't start with the right applicator" {
+  wires = wires_of([SampleWire { length: 5 }])
+  start = Presses { left: "ring", right: "fork" }
+  expected: List<(Milliseconds, Action)> = [
+    (0, :take_batch(0)),
+    (0, :pull_reel("R1")),
+    (1000, change(:right, "fork", "ring")),
+    (11_000, :feed_lead_in("R1", 2)),
+    (11_002, :cut("R1", wires[0])),
+  ]
+
+  timeline = timeline_of([SampleReel { length: 60 }], wires, start)
+  expect timeline.events.map(event => (event.at, event.action)) == expected
 }

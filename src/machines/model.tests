@@ -3,8 +3,11 @@
 import random
 import batching/batches { Batch, make_batches }
 import shop/crib { Count, Crib }
+import shop/fitted { Fitted }
 import shop/reels { Reel }
-import shop/samples { SampleReel, SampleWire, crib_of, reels_of, wires_of }
+import shop/samples {
+  SamplePresses, SampleReel, SampleWire, crib_of, fitted_of, presses_with, reels_of, wires_of,
+}
 import shop/wires { Name, Stock, Tooling, Wire }
 import ./settings { Settings }
 import ./shift { run_shift }
@@ -52,7 +55,13 @@ fn has_all(crib: [Name], needed: [Name]) -> Bool {
   needed.all(name => needed.count(other => other == name) <= crib.count(other => other == name))
 }
 
-fn run_model(reels: [Reel], batches: [Batch], settings: Settings, crib: Crib?) -> Model {
+fn run_model(
+  reels: [Reel],
+  batches: [Batch],
+  settings: Settings,
+  crib: Crib?,
+  fitted: Fitted,
+) -> Model {
   var model = Model {
     machines: List.filled(settings.machines, ModelMachine {}),
     remaining: reels.map(reel => Int(reel.start)),
@@ -64,6 +73,15 @@ fn run_model(reels: [Reel], batches: [Batch], settings: Settings, crib: Crib?) -
 
   if model.crib is some(owned) {
     model.untaken.retain(index => has_all(owned, ModelMachine {}.changes(batches[index])))
+  }
+
+  for number, on in fitted.presses {
+    model.machines[number - 1] = ModelMachine { left: on.left, right: on.right }
+    for press in [on.left, on.right] {
+      if press is some(name) and edit model.crib is some(owned) {
+        owned.remove(owned.find(name) else panic("what's fitted is owned"))
+      }
+    }
   }
 
   loop {
@@ -174,13 +192,19 @@ fn Model.make_next_wire(edit self, number: Int, reels: [Reel], settings: Setting
   machine.now += (wire.length * 1000).ceil_div(settings.feed_speed) + settings.cut_time.ms()
 }
 
-fn expect_as_model(reels: [Reel], batches: [Batch], settings: Settings, crib: Crib?) {
-  outcome = run_shift(reels, batches, settings, crib)
-  model = run_model(reels, batches, settings, crib)
+fn expect_as_model(
+  reels: [Reel],
+  batches: [Batch],
+  settings: Settings,
+  crib: Crib?,
+  fitted: Fitted = Fitted(),
+) {
+  outcome = run_shift(reels, batches, settings, crib, fitted)
+  model = run_model(reels, batches, settings, crib, fitted)
   expect model.untaken.is_empty()
   expect outcome.reels.map(reel => Int(reel.remaining)) == model.remaining
-  for number, machine in model.machines {
-    timeline = outcome.timelines.get(number) else {
+  for index, machine in model.machines {
+    timeline = outcome.timelines.first_where(own => own.machine == index + 1) else {
       expect machine.cuts.is_empty() and machine.notes.is_empty()
       continue
     }
@@ -189,7 +213,7 @@ fn expect_as_model(reels: [Reel], batches: [Batch], settings: Settings, crib: Cr
     for event in timeline.events {
       match event.action {
         :cut(reel, wire) => cuts.push((event.at, reel, wire.number))
-        :take_batch(index) => notes.push((event.at, "take {index}"))
+        :take_batch(batch) => notes.push((event.at, "take {batch}"))
         :return_applicator(end, name) => notes.push((event.at, "return {end} {name}"))
         :wait_for_applicators => notes.push((event.at, "wait"))
         else => {}
@@ -210,6 +234,7 @@ test "a shift makes the model's cuts, from the same reels and at the same times"
   is_one_stock: Bool,
   rings: Few,
   forks: Few,
+  press_samples: [SamplePresses; 4],
 ) {
   // With one color and gauge, all the machines compete for the same reels.
   reels = reels_of(reel_samples.map(reel => {
@@ -231,6 +256,11 @@ test "a shift makes the model's cuts, from the same reels and at the same times"
 
   expect_as_model(reels, batches, settings, none)
   expect_as_model(reels, batches, settings, crib_of(rings, forks))
+
+  on = press_samples[..settings.machines]
+  crib = crib_of(max(rings, presses_with(:ring, on)), max(forks, presses_with(:fork, on)))
+  expect_as_model(reels, batches, settings, none, fitted_of(on))
+  expect_as_model(reels, batches, settings, crib, fitted_of(on))
 }
 
 // Generated lists are short, and the samples' lengths and times are tiny.
@@ -290,4 +320,42 @@ test "so do machines that queue for a few applicators, and often tie" (seed: u16
 
   counts = Map.of(applicators[..5], name => (name, Count(1 + rng.below(3))))
   expect_as_model(reels, make_batches(wires), settings, Crib { counts })
+}
+
+// The model runs every machine, and there are often more of them than batches.
+test "so do machines that start with most of the shop's applicators on" (seed: u16) {
+  var rng = random.new(seed)
+  reels = List.filled_by(2, index => {
+    Reel("R{index}", Stock { color: "c{index}", gauge: "1" }, rng.below(40))
+  })
+
+  applicators: List<Name> = ["A0", "A1", "A2", "A3", "none"]
+  wires = List.filled_by(1 + rng.below(12), index => Wire {
+    order: "H1",
+    number: index + 1,
+    stock: Stock { color: "c{rng.below(3)}", gauge: "1" },
+    tooling: Tooling { left: applicators[rng.below(5)], right: applicators[rng.below(5)] },
+    length: 1 + rng.below(2),
+  })
+
+  settings = Settings {
+    machines: 2 + rng.below(11),
+    lead_in: rng.below(2),
+    feed_speed: 1000,
+    cut_time: 0ms,
+    reel_change: rng.below(2) * 1ms,
+    applicator_change: rng.below(3) * 1ms,
+  }
+
+  var counts = Map.of(applicators[..4], name => (name, Count(rng.below(3) / 2))), fitted = Fitted()
+  for number in reverse 1..settings.machines + 1 {
+    if rng.below(3) > 0 { continue }
+    (left, right) = (applicators[rng.below(5)], applicators[rng.below(5)])
+    fitted.set(number, left, right)
+    for name in [left, right] {
+      if name != "none" { counts[name] += 1 }
+    }
+  }
+
+  expect_as_model(reels, make_batches(wires), settings, Crib { counts }, fitted)
 }

@@ -53,13 +53,13 @@ internal spec fn lead_ins_in(events: [Event]) -> [(Name?, Int)] {
   })
 }
 
-// The applicator that the last change at this end put on, or none if there was no change or it has
-// been returned since.
-internal spec fn fitted(events: [Event], end: End) -> Name? {
-  last = events.last() else return none
+// The applicator that the last change at this end put on, or else the one that it started with.
+// It's none if there was neither, or that has been returned since.
+internal spec fn press_after(start: Presses, events: [Event], end: End) -> Name? {
+  last = events.last() else return if end is :left { start.left } else { start.right }
   if last.action is :change_applicator(change) and change.end == end { return change.to }
   if last.action is :return_applicator(emptied, _) and emptied == end { return none }
-  fitted(events[..events.size - 1], end)
+  press_after(start, events[..events.size - 1], end)
 }
 
 // A press suits a wire's end if that's bare, or the press has its applicator on.
@@ -70,16 +70,16 @@ internal spec fn suits(press: Name?, applicator: Name) -> Bool {
 // The changes before each cut leave that wire's applicators fitted, at each end that isn't bare.
 // Each change takes off the applicator that was there, and puts on a different one. Neither of them
 // is ever the name of a bare end. A return is of the applicator that was there.
-internal spec fn has_right_applicators(events: [Event]) -> Bool {
+internal spec fn has_right_applicators(start: Presses, events: [Event]) -> Bool {
   every at, event in events {
     match event.action {
-      :cut(_, wire) => suits(fitted(events[..at], :left), wire.tooling.left)
-        and suits(fitted(events[..at], :right), wire.tooling.right)
-      :change_applicator(change) => change.from == fitted(events[..at], change.end)
+      :cut(_, wire) => suits(press_after(start, events[..at], :left), wire.tooling.left)
+        and suits(press_after(start, events[..at], :right), wire.tooling.right)
+      :change_applicator(change) => change.from == press_after(start, events[..at], change.end)
         and change.from != change.to
         and change.from != "none"
         and change.to != "none"
-      :return_applicator(end, applicator) => fitted(events[..at], end) == applicator
+      :return_applicator(end, applicator) => press_after(start, events[..at], end) == applicator
       else => true
     }
   }

@@ -4,6 +4,7 @@ pub module
 import tasks
 import batching/batches { Batch }
 import shop/crib { Crib }
+import shop/fitted { Fitted }
 import shop/outcome { Outcome, Shortage }
 import shop/presses { Presses }
 import shop/reels { Reel }
@@ -13,21 +14,26 @@ import ./machine { Machine }
 import ./queue { BatchQueue, Batches, batches_given, given_back, loans }
 import ./rack { Rack, Slots, slots_for }
 import ./rules {
-  adds_cuts, batches_in, count_on, finishes_its_batches, fitted, has_right_applicators, lead_ins_in,
-  lists_shortages, uses_of,
+  adds_cuts, batches_in, count_on, finishes_its_batches, has_right_applicators, lead_ins_in,
+  lists_shortages, press_after, uses_of,
 }
 import ./settings { Settings }
 import ./turns { Agenda, Turns, take_turns }
 
-// With no crib, there are enough applicators for every machine.
+// With no crib, there are enough applicators for every machine. A crib includes what's fitted.
 pub fn run_shift(
   reels: [Reel],
   batches: [Batch],
   settings: Settings,
   crib: Crib? = none,
+  fitted: Fitted = Fitted(),
 ) -> Outcome {
-  claim result.timelines.size == min(settings.machines, batches.size)
-  claim every timeline in result.timelines { has_right_applicators(timeline.events) }
+  claim result.timelines.map(timeline => timeline.machine)
+    == working_machines(min(settings.machines, batches.size), fitted)
+  claim every timeline in result.timelines {
+    has_right_applicators(fitted.on(timeline.machine), timeline.events)
+  }
+
   claim every timeline in result.timelines { finishes_its_batches(timeline.events, batches) }
 
   claim lists_shortages(result.shortages, batches, crib)
@@ -42,13 +48,23 @@ pub fn run_shift(
   claim never uses Slots.pull except [Rack.draw]
   claim never uses Slots.cut except [Rack.draw]
 
-  with Slots = slots_for(reels) { run_machines(reels, batches, settings, crib) }
+  with Slots = slots_for(reels) { run_machines(reels, batches, settings, crib, fitted) }
 }
 
 // The caller provides the reels' slots, so that a test can watch them.
-fn run_machines(reels: [Reel], batches: [Batch], settings: Settings, crib: Crib?) -> Outcome {
-  claim result.timelines.size == min(settings.machines, batches.size)
-  claim every timeline in result.timelines { has_right_applicators(timeline.events) }
+fn run_machines(
+  reels: [Reel],
+  batches: [Batch],
+  settings: Settings,
+  crib: Crib?,
+  fitted: Fitted,
+) -> Outcome {
+  claim result.timelines.map(timeline => timeline.machine)
+    == working_machines(min(settings.machines, batches.size), fitted)
+  claim every timeline in result.timelines {
+    has_right_applicators(fitted.on(timeline.machine), timeline.events)
+  }
+
   claim every timeline in result.timelines { finishes_its_batches(timeline.events, batches) }
   claim every timeline in result.timelines {
     run_machine(number: timeline.machine) returned timeline
@@ -58,12 +74,11 @@ fn run_machines(reels: [Reel], batches: [Batch], settings: Settings, crib: Crib?
   claim lists_shortages(result.shortages, batches, crib)
 
   rack = Rack(reels, settings.lead_in)
-
-  // The others would never get a batch.
-  working = List.filled_by(min(settings.machines, batches.size), index => index + 1)
-  timelines = with Batches = BatchQueue(batches, crib), Turns = Agenda(working) {
+  working = working_machines(min(settings.machines, batches.size), fitted)
+  timelines = with Batches = BatchQueue(batches, crib, fitted.applicators()),
+      Turns = Agenda(working) {
     tasks.map(working, number => {
-      take_turns(number, () => run_machine(number, rack, batches, settings))
+      take_turns(number, () => run_machine(number, rack, batches, settings, fitted))
     })
   }
 
@@ -73,6 +88,15 @@ fn run_machines(reels: [Reel], batches: [Batch], settings: Settings, crib: Crib?
     reels: List.filled_by(reels.size, slot => Slots.reel(slot)),
     shortages: if crib is some(owned) { shortages(batches, owned) } else { [] },
   }
+}
+
+// Returns the first `count` machines, and any others that start with an applicator on, which a
+// batch may need. With a machine for each batch ahead of it, one with empty presses would never get
+// any.
+fn working_machines(count: Size, fitted: Fitted) -> List<Int> {
+  others =
+    fitted.presses.keys().filter(number => number > count and fitted.on(number) != Presses {})
+  List.filled_by(count, index => index + 1) + others.sorted()
 }
 
 fn shortages(batches: [Batch], owned: Crib) -> List<Shortage> {
@@ -90,17 +114,24 @@ spec fn borrowed(applicator: Name, batches: [Batch]) -> Int {
   })
 }
 
-spec fn has_settled(events: [Event], batches: [Batch]) -> Bool {
+spec fn has_settled(start: Presses, events: [Event], batches: [Batch]) -> Bool {
   every name: Name {
-    borrowed(name, batches)
+    count_on(start, name) + borrowed(name, batches)
       == given_back().count_of(name)
-        + Int(fitted(events, :left) == name)
-        + Int(fitted(events, :right) == name)
+        + Int(press_after(start, events, :left) == name)
+        + Int(press_after(start, events, :right) == name)
   }
 }
 
-fn run_machine(number: Int, rack: Rack, batches: [Batch], settings: Settings) -> Timeline {
-  claim has_right_applicators(result.events)
+fn run_machine(
+  number: Int,
+  rack: Rack,
+  batches: [Batch],
+  settings: Settings,
+  fitted: Fitted,
+) -> Timeline {
+  claim result.machine == number
+  claim has_right_applicators(fitted.on(number), result.events)
   claim finishes_its_batches(result.events, batches)
 
   // It takes just the batches that the queue gives it, and only stops when there are no more.
@@ -116,15 +147,17 @@ fn run_machine(number: Int, rack: Rack, batches: [Batch], settings: Settings) ->
 
   claim before Rack.draw(used, _, _) { used.reels == rack.reels and used.lead_in == rack.lead_in }
 
-  // Each applicator that the crib gave it has gone back just once, or is still on.
-  claim has_settled(result.events, batches)
+  // Each applicator that it started with or that the crib gave it has gone back just once, or is
+  // still on.
+  claim has_settled(fitted.on(number), result.events, batches)
 
-  var machine = Machine(number, settings)
+  spec start = fitted.on(number)
+  var machine = Machine(number, settings, fitted.on(number))
   spec var earlier_loans: [(Presses, Int)] = []
   while machine.get_batch() is some(index) {
     invariant finishes_its_batches(machine.timeline.events, batches)
     invariant loans() == earlier_loans
-    invariant has_settled(machine.timeline.events, batches)
+    invariant has_settled(start, machine.timeline.events, batches)
     invariant batches_in(machine.timeline.events) == batches_given()
     invariant adds_cuts([], machine.timeline.events, rack.cuts_charged())
     invariant lead_ins_in(machine.timeline.events) == rack.lead_ins_charged()
@@ -135,7 +168,7 @@ fn run_machine(number: Int, rack: Rack, batches: [Batch], settings: Settings) ->
     spec earlier_loans += [(presses, index)]
     prove loans() == earlier_loans
     prove every name: Name {
-      borrowed(name, batches)
+      count_on(start, name) + borrowed(name, batches)
         == given_back().count_of(name)
           + count_on(presses, name)
           + uses_of(name, presses, batch.tooling)
@@ -143,13 +176,15 @@ fn run_machine(number: Int, rack: Rack, batches: [Batch], settings: Settings) ->
 
     machine.run_batch(rack, index, batch)
     prove every name: Name {
-      borrowed(name, batches) == given_back().count_of(name) + count_on(machine.presses, name)
+      count_on(start, name) + borrowed(name, batches)
+        == given_back().count_of(name) + count_on(machine.presses, name)
     }
   }
 
   prove loans() == earlier_loans
   prove every name: Name {
-    borrowed(name, batches) == given_back().count_of(name) + count_on(machine.presses, name)
+    count_on(start, name) + borrowed(name, batches)
+      == given_back().count_of(name) + count_on(machine.presses, name)
   }
 
   machine.timeline

@@ -1,6 +1,8 @@
 import sim
 import batching/batches { make_batches }
-import shop/samples { SampleReel, SampleWire, crib_of, reels_of, wires_of }
+import shop/samples {
+  SamplePresses, SampleReel, SampleWire, crib_of, fitted_of, presses_with, reels_of, wires_of,
+}
 import shop/timeline { Action, Milliseconds }
 import shop/wires { Name, Wire }
 
@@ -25,10 +27,11 @@ fn actions_of(outcome: Outcome) -> List<Action> {
 }
 
 // Checks the rules in NOTES.md against the timelines, without knowing how reels are chosen.
-fn audit(outcome: Outcome, reels: [Reel], wires: [Wire], lead_in: Int) {
+fn audit(outcome: Outcome, reels: [Reel], wires: [Wire], lead_in: Int, fitted: Fitted = Fitted()) {
   var remaining = Map.of(reels, reel => (reel.name, Int(reel.start))), seen = List<Wire>()
   for timeline in outcome.timelines {
-    var left: Name? = none, right: Name? = none, pulled: Name? = none, fed: Name? = none
+    start = fitted.presses.get(timeline.machine)
+    var left = start?.left, right = start?.right, pulled: Name? = none, fed: Name? = none
     for event in timeline.events {
       match event.action {
         :take_batch(_) => {
@@ -40,9 +43,9 @@ fn audit(outcome: Outcome, reels: [Reel], wires: [Wire], lead_in: Int) {
           fed = none
         }
         :change_applicator(change) => {
-          edit fitted = if change.end is :left { left } else { right }
-          expect change.from == fitted and change.to != fitted and change.to != "none"
-          fitted = change.to
+          edit press = if change.end is :left { left } else { right }
+          expect change.from == press and change.to != press and change.to != "none"
+          press = change.to
         }
         :feed_lead_in(reel, length) => {
           expect length == lead_in and pulled == reel and fed is none
@@ -65,8 +68,8 @@ fn audit(outcome: Outcome, reels: [Reel], wires: [Wire], lead_in: Int) {
           seen.push(wire)
         }
         :return_applicator(end, applicator) => {
-          edit fitted = if end is :left { left } else { right }
-          expect fitted.take() == applicator
+          edit press = if end is :left { left } else { right }
+          expect press.take() == applicator
         }
         :wait_for_applicators => expect left is none and right is none
       }
@@ -95,7 +98,7 @@ test "the timelines account for every wire and every millimeter" (
 }
 
 // The most of this applicator that are fitted at any moment, going by the timelines alone.
-fn most_fitted(outcome: Outcome, applicator: Name, settings: Settings) -> Int {
+fn most_fitted(outcome: Outcome, applicator: Name, settings: Settings, at_start: Int = 0) -> Int {
   var steps = List<(Milliseconds, Int)>()
   for timeline in outcome.timelines {
     for event in timeline.events {
@@ -112,7 +115,7 @@ fn most_fitted(outcome: Outcome, applicator: Name, settings: Settings) -> Int {
     }
   }
 
-  var fitted = 0, most = 0
+  var fitted = at_start, most = at_start
   for (_, step) in steps.sorted() {
     fitted += step
     most = max(most, fitted)
@@ -142,6 +145,28 @@ test "in any order of tasks, no more applicators are fitted than owned, and no m
   audit(outcome, reels, wires.filter(wire => can_make(wire, rings, forks)), sample.lead_in)
   expect outcome.shortages.flat_map(shortage => shortage.wires).sorted_by(wire => wire.number)
     == wires.filter(wire => not can_make(wire, rings, forks))
+}
+
+test "the same holds when the machines start with applicators on" (
+  reel_samples: List<SampleReel>,
+  wire_samples: List<SampleWire>,
+  sample: SampleSettings,
+  press_samples: [SamplePresses; 4],
+  spares: [Few; 2],
+) {
+  (reels, wires, settings) = (reels_of(reel_samples), wires_of(wire_samples), sample.settings())
+  on = press_samples[..settings.machines]
+  (rings_on, forks_on) = (presses_with(:ring, on), presses_with(:fork, on))
+  (rings, forks) = (rings_on + spares[0] / 2, forks_on + spares[1] / 2)
+  (batches, crib, fitted) = (make_batches(wires), crib_of(rings, forks), fitted_of(on))
+  outcome = simulate(only: [], () => run_shift(reels, batches, settings, crib, fitted))
+  expect outcome == run_shift(reels, batches, settings, crib, fitted)
+  expect most_fitted(outcome, "ring", settings, rings_on) <= rings
+  expect most_fitted(outcome, "fork", settings, forks_on) <= forks
+  audit(outcome, reels, wires.filter(wire => can_make(wire, rings, forks)), sample.lead_in, fitted)
+  expect outcome.shortages.flat_map(shortage => shortage.wires).sorted_by(wire => wire.number)
+    == wires.filter(wire => not can_make(wire, rings, forks))
+  audit(run_shift(reels, batches, settings, none, fitted), reels, wires, sample.lead_in, fitted)
 }
 
 test "two machines share a reel, and the later one finds it spent" {
@@ -199,7 +224,7 @@ test "in any order of tasks, the reels add up at each step and the outcome is th
     always(
       () => every_reel_adds_up(reels, 2),
       () => {
-        simulate(only: [], () => run_machines(reels, batches, settings, none))
+        simulate(only: [], () => run_machines(reels, batches, settings, none, Fitted()))
       },
     )
   }

@@ -1,8 +1,9 @@
-// Wires, reels and cribs for every layer's tests. They're drawn from few values, so that generated
-// wires often share a batch, and reels often run out.
+// Wires, reels, cribs and presses for every layer's tests. They're drawn from few values, so that
+// generated wires often share a batch, and reels often run out.
 pub module
 
 import ./crib { Count, Crib }
+import ./fitted { Fitted }
 import ./reels { Reel }
 import ./wires { Stock, Tooling, Wire }
 
@@ -56,4 +57,17 @@ pub fn reels_of(samples: [SampleReel]) -> List<Reel> {
 
 pub fn crib_of(rings: Count, forks: Count) -> Crib {
   Crib { counts: Map.of_pairs([("ring", rings), ("fork", forks)]) }
+}
+
+pub data SamplePresses { left: Applicator = :bare, right: Applicator = :bare }
+
+// Gives the samples to the machines in order, and lists the last machine first.
+pub fn fitted_of(samples: [SamplePresses]) -> Fitted {
+  var fitted = Fitted()
+  for index, on in reverse samples { fitted.set(index + 1, on.left.label, on.right.label) }
+  fitted
+}
+
+pub fn presses_with(applicator: Applicator, samples: [SamplePresses]) -> Int {
+  samples.sum(on => Int(on.left == applicator) + Int(on.right == applicator))
 }
