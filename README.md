@@ -18,13 +18,19 @@ The files are CSV with a header, and lengths are whole millimeters.
     applicator,count
     ring,2
 
+    machine,left_applicator,right_applicator
+    1,ring,spade
+    2,none,pin
+
 Each row of the orders is one wire, unless they have a `quantity` column. A row then counts as that many copies of itself, one after another, and the file may order 1,000,000 wires in all. Any other heading that reads `quantity` or `qty` with capitals disregarded, such as `Quantity`, is refused. Any other spelling, such as `Qty.` or `count`, is ignored, so each row is then one wire.
 
 A gauge such as `1.0` or `0.50` is read as `1` or `0.5`. The applicator `none` means a bare end, for which the machine changes nothing.
 
 The crib lists the applicators that you own, and the plan never has more of one fitted at once. A machine takes the batch with the fewest changes that the crib has applicators for. If there's none, it returns its own and waits. A batch that needs more than you own isn't made, and its wires are listed as not supplied. Without `--crib`, there are enough applicators for every machine, and the batches are taken in order.
 
-Here is part of the example's report. `dash #4` is the fourth wire of the order dash. The last batch needs a ring, and machine 2 has both, so machine 1 returns its applicators.
+The last file is for `--fitted`, as in `--fitted example/fitted.csv`, and says what's still on the presses as the shift begins. There `none` means an empty press, and a machine that isn't listed has both empty. Starting with an applicator on takes no time, and the machine treats it as one that it fitted itself. The crib has to count these applicators too, and the run is refused if more of one are on than it lists.
+
+Here is part of the first command's report. `dash #4` is the fourth wire of the order dash. The last batch needs a ring, and machine 2 has both, so machine 1 returns its applicators.
 
     Machine 1
       0:00:00.000  take batch 1: 1 wire of green 0.5, applicators pin / spade
@@ -48,6 +54,7 @@ Here is part of the example's report. `dash #4` is the fourth wire of the order 
 | Option | Default | What it sets |
 |-|-|-|
 | `--crib` | no limit | The file of the applicators that you own |
+| `--fitted` | all empty | The file of what's on the presses as the shift begins |
 | `--machines` | 3 | How many machines run side by side |
 | `--lead-in` | 150 | The millimeters fed each time that a reel is pulled |
 | `--feed-speed` | 2000 | The millimeters fed each second |

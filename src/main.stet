@@ -1,14 +1,15 @@
-// reelcut REELS ORDERS [--crib CRIB]
+// reelcut REELS ORDERS [--crib CRIB] [--fitted FITTED]
 //
 // Reads the files, batches the wires, simulates the shift and prints its report.
 import cli
 import io
 import system
 import batching/batches { make_batches }
-import loading/sheets { InvalidSheet, read_crib, read_reels, read_wires }
+import loading/sheets { InvalidSheet, read_crib, read_fitted, read_reels, read_wires }
 import machines/settings { Positive, Settings, WorkTime }
 import machines/shift { run_shift }
 import reporting/report { report }
+import shop/fitted { Fitted }
 import shop/timeline { skips_in }
 import shop/wires { Millimeters }
 
@@ -18,15 +19,19 @@ data Options {
   // CSV with order, color, gauge, length_mm, left_applicator, right_applicator and maybe quantity
   orders: cli.File,
   crib: cli.File?,  // CSV with applicator, count: plan with only the applicators that it lists
-  machines: Positive = 3,  // how many machines run side by side
-  lead_in: Millimeters = 150,  // millimeters fed each time that a reel is pulled
-  feed_speed: Positive = 2000,  // millimeters fed each second
-  cut_time: WorkTime = 500ms,  // time to cut and crimp a wire once it's fed
-  reel_change: WorkTime = 45s,  // time to pull a reel
+  // CSV with machine, left_applicator, right_applicator: what's on as the shift begins
+  fitted: cli.File?,
+  machines: Positive = 3,            // how many machines run side by side
+  lead_in: Millimeters = 150,        // millimeters fed each time that a reel is pulled
+  feed_speed: Positive = 2000,       // millimeters fed each second
+  cut_time: WorkTime = 500ms,        // time to cut and crimp a wire once it's fed
+  reel_change: WorkTime = 45s,       // time to pull a reel
   applicator_change: WorkTime = 2m,  // time to change one applicator
 }
 
-Options is cli.Cli { reels as "REELS", orders as "ORDERS", crib as "--crib CRIB" }
+Options is cli.Cli {
+  reels as "REELS", orders as "ORDERS", crib as "--crib CRIB", fitted as "--fitted FITTED"
+}
 
 fn Options.settings(self) -> Settings {
   Settings {
@@ -65,7 +70,13 @@ fn dispatch(options: Options) -> Bool {
   reels = load(options.reels, read_reels)
   batches = make_batches(load(options.orders, read_wires))
   crib = if options.crib is some(file) { some(load(file, read_crib)) } else { none }
-  outcome = run_shift(reels, batches, options.settings(), crib)
+  fitted = if options.fitted is some(file) {
+    load(file, text => read_fitted(text, options.machines, crib))
+  } else {
+    Fitted()
+  }
+
+  outcome = run_shift(reels, batches, options.settings(), crib, fitted)
   io.with_stdout(print => print(report(outcome, batches))) catch e {
     fail Failure.lost_output("the report is incomplete: {e}")
   }

@@ -823,3 +823,263 @@ test "a crib that lists nothing isn't the same as no crib" with scenarios {
     expect result.stdout.ends_with("Cut 0 of 2 wires in 2 batches, in 0:00:00.000.\n")
   })
 }
+
+const fitted_header = "machine,left_applicator,right_applicator\n"
+
+// Runs the tool with a fitted file and maybe a crib, on two reels and with round times.
+fn plan_with_fitted(cut_list: Str, fitted: Str, machines: Int, crib: Str? = none) -> CommandResult {
+  write_file("reels", "reel,color,gauge,length_mm\nR1,red,0.5,9000\nB1,black,0.5,9000\n")
+  write_file("orders", cut_list)
+  write_file("fitted", fitted)
+  times = "--feed-speed 1000 --cut-time 1s --reel-change 10s --applicator-change 1m"
+  var options = "--lead-in 100 {times}"
+  if crib is some(rows) {
+    write_file("crib", "applicator,count\n{rows}")
+    options.add(" --crib crib")
+  }
+
+  run_command("reels orders --fitted fitted --machines {machines} {options}")
+}
+
+test "applicators that are already on take no time, and aren't shown" with scenarios {
+  fitted = "{fitted_header}1,ring,spade\n"
+  cut_list = """
+    order,color,gauge,length_mm,left_applicator,right_applicator
+    door,red,0.5,900,ring,spade
+    """
+
+  stdout = """
+    Machine 1
+      0:00:00.000  take batch 1: 1 wire of red 0.5, applicators ring / spade
+      0:00:00.000  pull reel R1
+      0:00:10.000  feed a lead-in of 100 mm from R1
+      0:00:10.100  cut door #1, 900 mm from R1
+      0:00:12.000  finish
+
+    Applicator changes
+      none
+
+    Reels (mm)
+      reel  color  gauge  start  cuts  lead-ins  leftover
+      R1    red    0.5     9000   900       100      8000
+      B1    black  0.5     9000     0         0      9000
+
+    Not supplied
+      none
+
+    Cut 1 of 1 wire in 1 batch, in 0:00:12.000.
+
+    """
+
+  with_tool(() => {
+    expect plan_with_fitted(cut_list, fitted, machines: 1) == CommandResult { stdout }
+  })
+}
+
+test "without a crib, batches are taken in order, whatever is on" with scenarios {
+  fitted = "{fitted_header}1,ring,spade\n"
+  cut_list = """
+    order,color,gauge,length_mm,left_applicator,right_applicator
+    door,red,0.5,900,ring,spade
+    door,black,0.5,400,pin,spade
+    """
+
+  stdout = """
+    Machine 1
+      0:00:00.000  take batch 1: 1 wire of black 0.5, applicators pin / spade
+      0:00:00.000  pull reel B1
+      0:00:10.000  change left applicator from ring to pin
+      0:01:10.000  feed a lead-in of 100 mm from B1
+      0:01:10.100  cut door #2, 400 mm from B1
+      0:01:11.500  take batch 2: 1 wire of red 0.5, applicators ring / spade
+      0:01:11.500  pull reel R1
+      0:01:21.500  change left applicator from pin to ring
+      0:02:21.500  feed a lead-in of 100 mm from R1
+      0:02:21.600  cut door #1, 900 mm from R1
+      0:02:23.500  finish
+
+    Applicator changes
+             time  machine  end   from  to
+      0:00:10.000        1  left  ring  pin
+      0:01:21.500        1  left  pin   ring
+
+    Reels (mm)
+      reel  color  gauge  start  cuts  lead-ins  leftover
+      R1    red    0.5     9000   900       100      8000
+      B1    black  0.5     9000   400       100      8500
+
+    Not supplied
+      none
+
+    Cut 2 of 2 wires in 2 batches, in 0:02:23.500.
+
+    """
+
+  with_tool(() => {
+    expect plan_with_fitted(cut_list, fitted, machines: 1) == CommandResult { stdout }
+  })
+}
+
+test "each machine starts with its own row's applicators, or with none" with scenarios {
+  fitted = "right_applicator,note,machine,left_applicator\nring,turned,3,spade\npin,,1.0,none\n"
+  cut_list = """
+    order,color,gauge,length_mm,left_applicator,right_applicator
+    door,red,0.5,900,ring,spade
+    door,black,0.5,400,ring,spade
+    dash,red,0.5,600,ring,pin
+    """
+
+  stdout = """
+    Machine 1
+      0:00:00.000  take batch 1: 1 wire of red 0.5, applicators ring / pin
+      0:00:00.000  pull reel R1
+      0:00:10.000  fit left applicator ring
+      0:01:10.000  feed a lead-in of 100 mm from R1
+      0:01:10.100  cut dash #1, 600 mm from R1
+      0:01:11.700  finish
+
+    Machine 2
+      0:00:00.000  take batch 2: 1 wire of black 0.5, applicators ring / spade
+      0:00:00.000  pull reel B1
+      0:00:10.000  fit left applicator ring
+      0:01:10.000  fit right applicator spade
+      0:02:10.000  feed a lead-in of 100 mm from B1
+      0:02:10.100  cut door #2, 400 mm from B1
+      0:02:11.500  finish
+
+    Machine 3
+      0:00:00.000  take batch 3: 1 wire of red 0.5, applicators ring / spade
+      0:00:00.000  pull reel R1
+      0:00:10.000  change left applicator from spade to ring
+      0:01:10.000  change right applicator from ring to spade
+      0:02:10.000  feed a lead-in of 100 mm from R1
+      0:02:10.100  cut door #1, 900 mm from R1
+      0:02:12.000  finish
+
+    Applicator changes
+             time  machine  end    from   to
+      0:00:10.000        1  left   -      ring
+      0:00:10.000        2  left   -      ring
+      0:00:10.000        3  left   spade  ring
+      0:01:10.000        2  right  -      spade
+      0:01:10.000        3  right  ring   spade
+
+    Reels (mm)
+      reel  color  gauge  start  cuts  lead-ins  leftover
+      R1    red    0.5     9000  1500       200      7300
+      B1    black  0.5     9000   400       100      8500
+
+    Not supplied
+      none
+
+    Cut 3 of 3 wires in 3 batches, in 0:02:12.000.
+
+    """
+
+  with_tool(() => {
+    expect plan_with_fitted(cut_list, fitted, machines: 3) == CommandResult { stdout }
+  })
+}
+
+test "a bare end leaves on the applicator that the machine started with" with scenarios {
+  fitted = "{fitted_header}1,ring,pin\n"
+  cut_list = """
+    order,color,gauge,length_mm,left_applicator,right_applicator
+    door,red,0.5,900,none,pin
+    door,black,0.5,400,spade,pin
+    """
+
+  stdout = """
+    Machine 1
+      0:00:00.000  take batch 1: 1 wire of red 0.5, applicators none / pin
+      0:00:00.000  pull reel R1
+      0:00:10.000  feed a lead-in of 100 mm from R1
+      0:00:10.100  cut door #1, 900 mm from R1
+      0:00:12.000  take batch 2: 1 wire of black 0.5, applicators spade / pin
+      0:00:12.000  pull reel B1
+      0:00:22.000  change left applicator from ring to spade
+      0:01:22.000  feed a lead-in of 100 mm from B1
+      0:01:22.100  cut door #2, 400 mm from B1
+      0:01:23.500  finish
+
+    Applicator changes
+             time  machine  end   from  to
+      0:00:22.000        1  left  ring  spade
+
+    Reels (mm)
+      reel  color  gauge  start  cuts  lead-ins  leftover
+      R1    red    0.5     9000   900       100      8000
+      B1    black  0.5     9000   400       100      8500
+
+    Not supplied
+      none
+
+    Cut 2 of 2 wires in 2 batches, in 0:01:23.500.
+
+    """
+
+  with_tool(() => {
+    expect plan_with_fitted(cut_list, fitted, machines: 1) == CommandResult { stdout }
+  })
+}
+
+test "with a crib, what's on a machine decides its first choice" with scenarios {
+  fitted = "{fitted_header}1,ring,spade\n2,pin,none\n"
+  crib = "ring,9\nspade,9\npin,9\n"
+  cut_list = """
+    order,color,gauge,length_mm,left_applicator,right_applicator
+    door,red,0.5,900,ring,spade
+    dash,black,0.5,400,pin,pin
+    """
+
+  stdout = """
+    Machine 1
+      0:00:00.000  take batch 2: 1 wire of red 0.5, applicators ring / spade
+      0:00:00.000  pull reel R1
+      0:00:10.000  feed a lead-in of 100 mm from R1
+      0:00:10.100  cut door #1, 900 mm from R1
+      0:00:12.000  finish
+
+    Machine 2
+      0:00:00.000  take batch 1: 1 wire of black 0.5, applicators pin / pin
+      0:00:00.000  pull reel B1
+      0:00:10.000  fit right applicator pin
+      0:01:10.000  feed a lead-in of 100 mm from B1
+      0:01:10.100  cut dash #1, 400 mm from B1
+      0:01:11.500  finish
+
+    Applicator changes
+             time  machine  end    from  to
+      0:00:10.000        2  right  -     pin
+
+    Reels (mm)
+      reel  color  gauge  start  cuts  lead-ins  leftover
+      R1    red    0.5     9000   900       100      8000
+      B1    black  0.5     9000   400       100      8500
+
+    Not supplied
+      none
+
+    Cut 2 of 2 wires in 2 batches, in 0:01:11.500.
+
+    """
+
+  with_tool(() => {
+    expect plan_with_fitted(cut_list, fitted, machines: 2, crib: crib) == CommandResult { stdout }
+  })
+}
+
+test "a bad fitted file is refused with 2, and nothing is printed" with scenarios {
+  cut_list = "{order_header}door,red,0.5,900,ring,spade\n"
+  with_tool(() => {
+    expect plan_with_fitted(cut_list, "{fitted_header}17,ring,spade\n17,ring,spade\n", machines: 20)
+      == refusal("fitted: machine 17 is listed twice")
+    expect plan_with_fitted(cut_list, "{fitted_header}1,ring,spade\n41,pin,none\n", machines: 3)
+      == refusal("fitted: there's no machine 41, as --machines is 3")
+    expect plan_with_fitted(cut_list, "{fitted_header}1,ring,\n", machines: 1)
+      == refusal("fitted: right_applicator: can't be blank, on line 2")
+    expect plan_with_fitted(cut_list, "{fitted_header}1,ring,none\n3,none,ring\n", 3, "ring,1")
+      == refusal("fitted: applicator ring is on 2 presses, but the crib lists 1")
+    expect run_command("reels orders --fitted x") == refusal("x: no such file or folder")
+  })
+}

@@ -27,6 +27,11 @@ expect_exit 1 "$PROGRAM" "$example/reels.csv" "$example/orders.csv" --machines 2
 expect_text out '0:04:45.875  return right applicator spade'
 expect_text out 'Cut 5 of 7 wires in 4 batches, in 0:09:05.150.'
 
+expect_exit 1 "$PROGRAM" "$example/reels.csv" "$example/orders.csv" --machines 2 \
+  --crib "$example/crib.csv" --fitted "$example/fitted.csv"
+expect_text out '0:00:00.000  return right applicator pin'
+expect_text out 'Cut 5 of 7 wires in 4 batches, in 0:09:05.075.'
+
 expect_exit 2 "$PROGRAM" missing "$example/orders.csv"
 expect_text err 'no such file or folder'
 

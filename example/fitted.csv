@@ -1,0 +1,3 @@
+machine,left_applicator,right_applicator
+1,ring,spade
+2,none,pin
