@@ -1083,3 +1083,95 @@ test "a bad fitted file is refused with 2, and nothing is printed" with scenario
     expect run_command("reels orders --fitted x") == refusal("x: no such file or folder")
   })
 }
+
+test "a machine beyond the number of batches takes one that only it is equipped for"
+    with scenarios {
+  cut_list = "{order_header}door,red,0.5,900,ring,spade\n"
+  last = Int.max_value()
+  fitted = "{fitted_header}{last},ring,spade\n"
+  timelines = """
+    Machine 1
+      idle
+
+    Machines 2 to {last - 1}
+      idle
+
+    Machine {last}
+      0:00:00.000  take batch 1: 1 wire of red 0.5, applicators ring / spade
+      0:00:00.000  pull reel R1
+      0:00:10.000  feed a lead-in of 100 mm from R1
+      0:00:10.100  cut door #1, 900 mm from R1
+      0:00:12.000  finish
+
+    Applicator changes
+      none
+    """
+
+  with_tool(() => {
+    result = plan_with_fitted(cut_list, fitted, machines: last, crib: "ring,1\nspade,1")
+    expect result.exit_code == 0 and result.stdout.starts_with(timelines)
+  })
+}
+
+test "a machine that gets no batch still returns what it started with, if a batch is waiting"
+    with scenarios {
+  cut_list = "{order_header}door,red,0.5,900,ring,spade\n"
+  fitted = "{fitted_header}7,pin,none\n5,none,ring\n1,none,spade\n"
+  timelines = """
+    Machine 1
+      0:00:00.000  return right applicator spade
+      0:00:00.000  take batch 1: 1 wire of red 0.5, applicators ring / spade
+      0:00:00.000  pull reel R1
+      0:00:10.000  fit left applicator ring
+      0:01:10.000  fit right applicator spade
+      0:02:10.000  feed a lead-in of 100 mm from R1
+      0:02:10.100  cut door #1, 900 mm from R1
+      0:02:12.000  finish
+
+    Machines 2 to 4
+      idle
+
+    Machine 5
+      0:00:00.000  return right applicator ring
+      0:00:00.000  finish
+
+    Machines 6 to 9
+      idle
+
+    Applicator changes
+    """
+
+  with_tool(() => {
+    result = plan_with_fitted(cut_list, fitted, machines: 9, crib: "ring,1\nspade,1\npin,1")
+    expect result.exit_code == 0 and result.stdout.starts_with(timelines)
+  })
+}
+
+test "a fitted file whose presses are all empty changes nothing" (
+  wires: List<SampleWire>,
+  listed: [Bool; 6],
+  rings: Few?,
+  forks: Few,
+) with scenarios {
+  var cut_list = "{order_header}", fitted = "{fitted_header}"
+  for wire in wires {
+    cut_list.add("door,{wire.color},0.5,{wire.length * 50},{wire.left.label},{wire.right.label}\n")
+  }
+
+  for index, is_listed in listed {
+    if is_listed { fitted.add("{index + 1},none,none\n") }
+  }
+
+  with_tool(() => {
+    write_file("orders", cut_list)
+    write_file("fitted", fitted)
+    var command = "reels orders --machines 6"
+    if rings is some(count) {
+      write_file("crib", "applicator,count\nring,{count}\nfork,{forks}\n")
+      command.add(" --crib crib")
+    }
+
+    result = run_command("{command} --fitted fitted")
+    expect result.exit_code <= 1 and result == run_command(command)
+  })
+}
