@@ -3,15 +3,21 @@
 set -eu
 
 lead_in=150
+fitted_header=machine,left_applicator,right_applicator
+echo $fitted_header > fitted.csv
 
 # Follows each machine's timeline, and holds every wire in it against its row in the files. Takes
-# the number of machines, all of which have to get work.
+# the number of machines, all of which have to get a heading.
 audit_wires() {
   awk -v machines="$1" '
     function refuse(why) { print why ": " $0; failed = 1; exit 1 }
     function suits(end, applicator) { return applicator == "none" || fitted[end] == applicator }
     FILENAME != "report" && FNR == 1 { next }
     FILENAME == "reels.csv" { split($0, cell, ","); reel_color[cell[1]] = cell[2]; next }
+    FILENAME == "fitted.csv" {
+      gsub(/none/, ""); split($0, cell, ","); left[cell[1]] = cell[2]; right[cell[1]] = cell[3]
+      next
+    }
     FILENAME == "orders.csv" {
       split($0, cell, ",")
       wire = cell[1] "#" (++numbers[cell[1]]) ","
@@ -21,7 +27,7 @@ audit_wires() {
       next
     }
     /^[A-Z]/ { section = $1 }
-    $1 == "Machine" { worked++; fitted["left"] = fitted["right"] = ""; next }
+    $1 == "Machine" { worked++; fitted["left"] = left[$2]; fitted["right"] = right[$2]; next }
     section != "Machine" { next }
     $2 == "take" {
       batch = $8 " " $11 "/" $13
@@ -48,7 +54,7 @@ audit_wires() {
       if ($8 != fed || reel_color[$8] != color[wire]) refuse("the wrong reel")
     }
     END { if (!failed && (worked != machines || taken != batches)) refuse("wrong counts") }
-  ' reels.csv orders.csv report
+  ' reels.csv fitted.csv orders.csv report
 }
 
 # Takes the numbers of wires, reels, colors and machines, and each reel's length.
@@ -115,13 +121,15 @@ audit_crib() {
     $2 == "return" { printf "%.0f -1 %s\n", ms($1), $5 }
   ' report | sort -k1,1n -k2,2n | awk '
     FILENAME == "crib.csv" { split($0, cell, ","); owned[cell[1]] = cell[2]; next }
+    FILENAME == "fitted.csv" { split($0, cell, ","); fitted[cell[2]]++; fitted[cell[3]]++; next }
     (fitted[$3] += $2) > owned[$3] + 0 { print "more are fitted than are owned: " $0; exit 1 }
-  ' crib.csv -
+  ' crib.csv fitted.csv -
 }
 
 # 50,000 batches of 200 applicator pairs on 20 machines, with two of each applicator. Takes how many
-# of the 250 colors are in the rack, and the exit code.
+# of the 250 colors are in the rack, the exit code and any more options.
 check_crib() {
+  options="--crib crib.csv --machines 20 ${3-}"
   awk -v colors="$1" 'BEGIN {
     print "reel,color,gauge,length_mm" > "reels.csv"
     for (i = 0; i < colors; i++) print "R" i ",c" i ",0.5,900000" > "reels.csv"
@@ -134,9 +142,9 @@ check_crib() {
   }' > orders.csv
 
   code=0
-  timeout 20 "$PROGRAM" reels.csv orders.csv --crib crib.csv --machines 20 > report || code=$?
+  timeout 20 "$PROGRAM" reels.csv orders.csv $options > report || code=$?
   [ $code = "$2" ] || { echo "$*: expected exit code $2, but got $code"; exit 1; }
-  timeout 20 "$PROGRAM" reels.csv orders.csv --crib crib.csv --machines 20 | cmp - report
+  timeout 20 "$PROGRAM" reels.csv orders.csv $options | cmp - report
 
   audit_wires 20
   audit_crib
@@ -146,6 +154,29 @@ check_crib() {
 
 check_crib 250 0
 check_crib 5 1 # Most batches pull no reel, and give their applicators back unfitted.
+
+# The shift begins with every applicator on a machine, and none in the crib.
+awk -v header=$fitted_header 'BEGIN {
+  print header
+  for (i = 20; i > 0; i--) print i ",A" i % 20 ",A" i * 7 % 20
+}' > fitted.csv
+check_crib 250 0 '--fitted fitted.csv'
+
+# There's one batch, and only the last of 20,000 machines has its applicator. All the others return
+# what they have on.
+awk -v header=$fitted_header 'BEGIN {
+  print header
+  for (i = 20000; i > 0; i--) print i ",A" i ",none"
+  print "applicator,count" > "crib.csv"
+  for (i = 20000; i > 0; i--) print "A" i ",1" > "crib.csv"
+}' > fitted.csv
+printf 'order,color,gauge,length_mm,left_applicator,right_applicator\n' > orders.csv
+echo H1,c0,0.5,900,A20000,none >> orders.csv
+timeout 20 "$PROGRAM" reels.csv orders.csv --crib crib.csv --fitted fitted.csv --machines 20000 \
+  > report
+audit_wires 20000
+audit_crib
+[ "$(grep -c 'return left' report)" = 19999 ]
 
 # The most wires that quantities may order give the report of their rows written out.
 header=order,color,gauge,length_mm,left_applicator,right_applicator
