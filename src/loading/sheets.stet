@@ -71,6 +71,14 @@ pub fn read_crib(text: Str) -> Crib fails InvalidSheet {
 
 // With a crib, what's fitted has to be among what it lists.
 pub fn read_fitted(text: Str, machines: Int, crib: Crib? = none) -> Fitted fails InvalidSheet {
+  claim if succeeds {
+    every machine, _ in result.presses { 1 <= machine <= machines }
+  }
+
+  claim if succeeds and crib is some(owned) {
+    every name: Name { result.presses_with(name) <= owned.count(name) }
+  }
+
   var fitted = Fitted()
   for row in read_rows<FittedRow>(text) {
     if not (1 <= row.machine <= machines) {

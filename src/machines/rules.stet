@@ -2,6 +2,7 @@
 // see, and the program never runs them.
 import batching/batches { Batch }
 import shop/crib { Crib }
+import shop/fitted { Fitted }
 import shop/outcome { Shortage }
 import shop/presses { Presses }
 import shop/timeline { End, Event, skips_in }
@@ -53,6 +54,11 @@ internal spec fn lead_ins_in(events: [Event]) -> [(Name?, Int)] {
   })
 }
 
+// A machine that isn't listed starts with both presses empty.
+internal spec fn start_of(machine: Int, fitted: Fitted) -> Presses {
+  fitted.presses.get(machine) else Presses { left: none, right: none }
+}
+
 // The applicator that the last change at this end put on, or else the one that it started with.
 // It's none if there was neither, or that has been returned since.
 internal spec fn press_after(start: Presses, events: [Event], end: End) -> Name? {
@@ -83,6 +89,49 @@ internal spec fn has_right_applicators(start: Presses, events: [Event]) -> Bool 
       else => true
     }
   }
+}
+
+// Nothing is put on or taken off at this end.
+spec fn is_untouched(events: [Event], end: End) -> Bool {
+  every event in events {
+    match event.action {
+      :change_applicator(change) => change.end != end
+      :return_applicator(emptied, _) => emptied != end
+      else => true
+    }
+  }
+}
+
+// Unless a return came before it, the first change at each press is from what that started with.
+internal spec fn begins_from(start: Presses, events: [Event]) -> Bool {
+  every at, event in events {
+    if event.action is :change_applicator(change) and is_untouched(events[..at], change.end) {
+      change.from == if change.end is :left { start.left } else { start.right }
+    }
+  }
+}
+
+internal proof fn first_changes_are_from_start(start: Presses, events: [Event]) {
+  require has_right_applicators(start, events)
+  claim begins_from(start, events) by {
+    prove every at in 0..events.size {
+      keeps_start(start, events[..at], :left) and keeps_start(start, events[..at], :right)
+    } by {
+      untouched_keeps_start(start, events[..at], :left)
+      untouched_keeps_start(start, events[..at], :right)
+    }
+  }
+}
+
+spec fn keeps_start(start: Presses, events: [Event], end: End) -> Bool {
+  not is_untouched(events, end)
+    or press_after(start, events, end) == if end is :left { start.left } else { start.right }
+}
+
+proof fn untouched_keeps_start(start: Presses, events: [Event], end: End) {
+  claim keeps_start(start, events, end)
+
+  if events.size > 0 { untouched_keeps_start(start, events[..events.size - 1], end) }
 }
 
 // The ends that aren't bare, and don't have the right applicator on.
@@ -122,4 +171,12 @@ internal spec fn lists_shortages(shortages: [Shortage], batches: [Batch], crib: 
 // How many of this applicator are on these presses.
 internal spec fn count_on(presses: Presses, applicator: Name) -> Int {
   Int(presses.left == applicator) + Int(presses.right == applicator)
+}
+
+// They're the first `count` machines and any others with an applicator on, once and in order.
+internal spec fn lists_working(numbers: [Int], count: Int, fitted: Fitted) -> Bool {
+  (every at in 1..numbers.size { numbers[at - 1] < numbers[at] }) and every number: Int {
+    numbers.has(number)
+      == (1 <= number <= count or number > count and start_of(number, fitted) != Presses {})
+  }
 }

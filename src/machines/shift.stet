@@ -14,8 +14,9 @@ import ./machine { Machine }
 import ./queue { BatchQueue, Batches, batches_given, given_back, loans }
 import ./rack { Rack, Slots, slots_for }
 import ./rules {
-  adds_cuts, batches_in, count_on, finishes_its_batches, has_right_applicators, lead_ins_in,
-  lists_shortages, press_after, uses_of,
+  adds_cuts, batches_in, begins_from, count_on, first_changes_are_from_start, finishes_its_batches,
+  has_right_applicators, lead_ins_in, lists_shortages, lists_working, press_after, start_of,
+  uses_of,
 }
 import ./settings { Settings }
 import ./turns { Agenda, Turns, take_turns }
@@ -28,10 +29,13 @@ pub fn run_shift(
   crib: Crib? = none,
   fitted: Fitted = Fitted(),
 ) -> Outcome {
-  claim result.timelines.map(timeline => timeline.machine)
-    == working_machines(min(settings.machines, batches.size), fitted)
+  claim lists_working(
+    result.timelines.map(timeline => timeline.machine),
+    min(settings.machines, batches.size),
+    fitted,
+  )
   claim every timeline in result.timelines {
-    has_right_applicators(fitted.on(timeline.machine), timeline.events)
+    has_right_applicators(start_of(timeline.machine, fitted), timeline.events)
   }
 
   claim every timeline in result.timelines { finishes_its_batches(timeline.events, batches) }
@@ -59,10 +63,13 @@ fn run_machines(
   crib: Crib?,
   fitted: Fitted,
 ) -> Outcome {
-  claim result.timelines.map(timeline => timeline.machine)
-    == working_machines(min(settings.machines, batches.size), fitted)
+  claim lists_working(
+    result.timelines.map(timeline => timeline.machine),
+    min(settings.machines, batches.size),
+    fitted,
+  )
   claim every timeline in result.timelines {
-    has_right_applicators(fitted.on(timeline.machine), timeline.events)
+    has_right_applicators(start_of(timeline.machine, fitted), timeline.events)
   }
 
   claim every timeline in result.timelines { finishes_its_batches(timeline.events, batches) }
@@ -77,11 +84,15 @@ fn run_machines(
   working = working_machines(min(settings.machines, batches.size), fitted)
   timelines = with Batches = BatchQueue(batches, crib, fitted.applicators()),
       Turns = Agenda(working) {
-    tasks.map(working, number => {
+    tasks.map_index(working.size, index => {
+      number = working[index]
       take_turns(number, () => run_machine(number, rack, batches, settings, fitted))
     })
   }
 
+  prove every index, timeline in timelines { run_machine(number: working[index]) returned timeline }
+  prove every index, timeline in timelines { timeline.machine == working[index] }
+  prove timelines.map(timeline => timeline.machine) == working
   Outcome {
     machines: settings.machines,
     timelines,
@@ -94,9 +105,13 @@ fn run_machines(
 // batch may need. With a machine for each batch ahead of it, one with empty presses would never get
 // any.
 fn working_machines(count: Size, fitted: Fitted) -> List<Int> {
+  claim lists_working(result, count, fitted)
+
   others =
     fitted.presses.keys().filter(number => number > count and fitted.on(number) != Presses {})
-  List.filled_by(count, index => index + 1) + others.sorted()
+  first = List.filled_by(count, index => index + 1)
+  prove every number in 1..count + 1 { first[number - 1] == number and first.has(number) }
+  first + others.sorted()
 }
 
 fn shortages(batches: [Batch], owned: Crib) -> List<Shortage> {
@@ -131,7 +146,8 @@ fn run_machine(
   fitted: Fitted,
 ) -> Timeline {
   claim result.machine == number
-  claim has_right_applicators(fitted.on(number), result.events)
+  claim has_right_applicators(start_of(number, fitted), result.events)
+  claim begins_from(start_of(number, fitted), result.events)
   claim finishes_its_batches(result.events, batches)
 
   // It takes just the batches that the queue gives it, and only stops when there are no more.
@@ -149,9 +165,9 @@ fn run_machine(
 
   // Each applicator that it started with or that the crib gave it has gone back just once, or is
   // still on.
-  claim has_settled(fitted.on(number), result.events, batches)
+  claim has_settled(start_of(number, fitted), result.events, batches)
 
-  spec start = fitted.on(number)
+  spec start = start_of(number, fitted)
   var machine = Machine(number, settings, fitted.on(number))
   spec var earlier_loans: [(Presses, Int)] = []
   while machine.get_batch() is some(index) {
@@ -187,5 +203,6 @@ fn run_machine(
       == given_back().count_of(name) + count_on(machine.presses, name)
   }
 
+  proof first_changes_are_from_start(start, machine.timeline.events)
   machine.timeline
 }

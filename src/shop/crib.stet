@@ -32,8 +32,18 @@ fn Crib.has_enough(self, applicator: Name, presses: Presses, tooling: Tooling) -
 
 // Returns an applicator that's in this list more often than it's here.
 pub fn Crib.first_lacking(self, applicators: [Name]) -> Name? {
+  claim if result is some(name) {
+    applicators.count_of(name) > @count(name)
+  } else {
+    every name: Name { applicators.count_of(name) <= @count(name) }
+  }
+
   var wanted = Map<Name, Int>()
-  for name in applicators {
+  for at, name in applicators {
+    invariant every other: Name {
+      (wanted.get(other) else 0) == applicators[..at].count_of(other) <= @count(other)
+    }
+
     wanted.increment(name)
     if wanted[name] > @count(name) { return name }
   }
@@ -43,6 +53,9 @@ pub fn Crib.first_lacking(self, applicators: [Name]) -> Name? {
 
 pub fn Crib.take_out(edit self, applicators: [Name]) {
   require @first_lacking(applicators) is none
+  claim every name: Name {
+    @count(name) == (old self).count(name) - applicators.count_of(name)
+  }
 
   for name in applicators { @counts[name] -= 1 }
 }

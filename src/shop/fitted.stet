@@ -13,6 +13,10 @@ pub fn Fitted.new() -> Fitted { Fitted {} }
 
 // Here the name of a bare end means an empty press.
 pub fn Fitted.set(edit self, machine: Int, left: Name, right: Name) {
+  claim @on(machine).left == if left == "none" { none } else { some(left) }
+  claim @on(machine).right == if right == "none" { none } else { some(right) }
+  claim every other: Int { other == machine or @on(other) == (old self).on(other) }
+
   @presses[machine] = Presses { left: press_with(left), right: press_with(right) }
 }
 
@@ -24,5 +28,25 @@ pub fn Fitted.on(self, machine: Int) -> Presses { @presses.get(machine) else Pre
 
 // Has an item for each press that isn't empty.
 pub fn Fitted.applicators(self) -> List<Name> {
-  @presses.values().flat_map(on => [on.left, on.right].filter_map(press => press))
+  claim every name: Name { result.count_of(name) == @presses_with(name) }
+
+  machines = @presses.values()
+  var names = List<Name>()
+  for at, on in machines {
+    invariant every name: Name { names.count_of(name) == count_in(machines[..at], name) }
+
+    if on.left is some(name) { names.push(name) }
+    if on.right is some(name) { names.push(name) }
+  }
+
+  names
+}
+
+// How many presses have this applicator on, over all the machines.
+pub spec fn Fitted.presses_with(self, applicator: Name) -> Int {
+  count_in(@presses.values(), applicator)
+}
+
+spec fn count_in(machines: [Presses], applicator: Name) -> Int {
+  machines.sum(on => Int(on.left == applicator) + Int(on.right == applicator))
 }
