@@ -113,25 +113,7 @@ internal spec fn begins_from(start: Presses, events: [Event]) -> Bool {
 
 internal proof fn first_changes_are_from_start(start: Presses, events: [Event]) {
   require has_right_applicators(start, events)
-  claim begins_from(start, events) by {
-    prove every at in 0..events.size {
-      keeps_start(start, events[..at], :left) and keeps_start(start, events[..at], :right)
-    } by {
-      untouched_keeps_start(start, events[..at], :left)
-      untouched_keeps_start(start, events[..at], :right)
-    }
-  }
-}
-
-spec fn keeps_start(start: Presses, events: [Event], end: End) -> Bool {
-  not is_untouched(events, end)
-    or press_after(start, events, end) == if end is :left { start.left } else { start.right }
-}
-
-proof fn untouched_keeps_start(start: Presses, events: [Event], end: End) {
-  claim keeps_start(start, events, end)
-
-  if events.size > 0 { untouched_keeps_start(start, events[..events.size - 1], end) }
+  claim begins_from(start, events)
 }
 
 // The ends that aren't bare, and don't have the right applicator on.
