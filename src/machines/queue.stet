@@ -109,6 +109,8 @@ internal fn BatchQueue.new(batches: [Batch], owned: Crib?, already_on: [Name] = 
   }
 
   var in_crib = crib
+
+  // allow(slow-guard): it's checked once, as the shift begins.
   if owned is not none { in_crib.take_out(already_on) }
   BatchQueue { groups, crib: in_crib, owned: proof_only(crib), needs: proof_only(needs) }
 }
