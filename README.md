@@ -66,7 +66,7 @@ It exits with 0 if every wire was cut, 1 if some weren't supplied (as in the exa
 
 ## What's proved
 **Quantities**
-- The rows that were read give as many wires as their quantities add up to. Once a `quantity` column is found, no more than 1,000,000 wires are accepted. Finding the column, reading its cells and that each wire is a copy of its row are only tested.
+- The rows that were read give as many wires as their quantities add up to. Once a `quantity` column is found, no more than 1,000,000 wires are planned. Finding the column, and that each wire is a copy of its row, are only tested.
 
 **Reels**
 - A reel gives a cut exactly when it has the wire's color and gauge, and its remaining length minus the lead-in covers the wire. It's then charged just that length, plus the lead-in if the cut follows a pull. A refused cut changes nothing. The lead-in is the one that the shift was set to.
@@ -77,37 +77,40 @@ It exits with 0 if every wire was cut, 1 if some weren't supplied (as in the exa
 - The queue of batches never gives one out twice, and only says that it's empty once it has given out all that can be made. Without a crib, that's all of them, in order.
 
 **The crib**
-- The batches that are set aside are just those that need more of an applicator than you own, and the queue gives out none of them. Each is put down to its left applicator if there are too few of that, and otherwise to its right one.
+- The batches that are set aside are just those that need more of an applicator than you own, and the queue gives out none of them. The reason given is the left applicator if there are too few of that, and otherwise the right one.
 - The queue only gives a machine a batch if the crib has an applicator for each of its changes, and just those leave the crib. Of such batches, it's the one with the fewest changes, and then the lowest number.
 - A machine is only told to wait if batches remain and it can take none. That never happens if its presses are empty and every applicator is back.
 - Each applicator that a machine started with or got from the crib has gone back just once, or is still on when its timeline ends. It gives back no others.
-- A machine gives back all that it has on before it stands by for others. It only gives back one that it changed after waiting for the time when that change ends. That the machines' turns follow those times is only tested.
+- A machine gives back all that it has on before it waits for applicators. One that comes off in a change only goes back once that change has ended, by that machine's clock.
 
 **What's still on the presses**
-- A fitted file is only accepted if its machines are from 1 to the number that you have and, with a crib, no more of an applicator are on than that lists. Accepting every good file, and refusing a machine that's listed twice, are only tested.
-- A queue that's told which applicators are already on starts with just the rest of what you own in its crib.
+- What's taken from a fitted file has only machines that you have and, with a crib, no more of an applicator than the crib lists.
+- The queue's crib starts with what you own, less what it's told is already on the presses.
 - Every machine that starts with an applicator on is run, however few batches there are.
 - The first change at a press is from the applicator that its machine started with, or is a fit if the press was empty, unless the machine has returned that applicator by then.
 
 **Each machine's timeline**
-- It shows just the batches that the queue gave that machine, which only stops when the queue is empty.
+- It shows just the batches that the queue gave that machine. The machine only stops when the queue is empty.
 - It has each wire of those batches once and in order, as cut or as skipped, and no other wire.
 - Its cuts and lead-ins are exactly those that the rack charged that machine for: the same reels, wires and lengths.
 - It skips a wire only if every reel of the wire's color and gauge has refused it. A reel refuses only what it can't cover.
-- Going from what the machine started with, the applicator changes and returns that it shows before a cut leave that wire's applicator fitted at each end that isn't bare. Each change takes off the applicator that was on, and puts on a different one. No change is to or from `none`. Each return is of the applicator that was on.
+- A wire is only cut with its applicator on at each end that isn't bare, going by what the machine started with and the changes and returns since.
+- Each change or return takes off just what was on that press. A change puts on a different applicator, and is never to or from `none`.
 
 **The command**
-- Apart from `--help`, it only exits with 0 or 1 after planning the shift and writing the report without an error. The code is then 0 if no timeline skips a wire and no batch was set aside, and otherwise 1.
+- Once its options are accepted, it only exits with 0 or 1 after planning the shift and writing the report without an error. The code is then 0 if no timeline skips a wire and no batch was set aside, and otherwise 1. That a bad option exits with 2 is only tested.
 - Reading the files, planning and writing the report use neither the time of day nor random numbers.
 
 ## Where the proofs stop
-They follow one machine, and one call of a reel or of the queue, at a time. The prover can't add up what several tasks do to a value that they share, so it isn't proved that all the machines are handed one queue with every batch in it and the file's crib, less what's fitted, and one rack with the file's reels, or that the report's reels are that rack's. That leaves four facts about a whole shift that follow from the list above, but are themselves only tested:
+It's only tested that a good file is accepted and read correctly, that a bad one is refused, and that the shift is planned with the files and options that you gave.
+
+The proofs follow one machine, and one call of a reel or of the queue, at a time. It isn't proved that all the machines share one queue and one rack, filled from your files, or that the report's reels are that rack's. Nor is it proved that the machines act in order of time. So these four facts about a whole shift are only tested:
 - Each batch is set aside or is in just one timeline, so each ordered wire is cut or listed once.
 - A reel's totals in the report are the sums of its cuts and lead-ins in all the timelines.
 - No reel's leftover could supply a wire that was skipped.
 - At no moment are more of an applicator fitted than you own.
 
-The proofs begin once the files' rows are read, and end at the timelines, before they're turned into text. So what the report shows is only tested, and that includes its list of wires that weren't supplied. The proofs don't say that a shift finishes, or that it never panics. They take it from Stet that each call of a reel or of the queue is one step.
+The proofs end at the timelines, before they're turned into text. So what the report shows is only tested, and that includes its list of wires that weren't supplied. The proofs don't say that a shift finishes, or that it never panics. They take it from Stet that each call of a reel or of the queue is one step.
 
 ## What's only tested
 - The four facts above, on generated shifts and in the reports of large ones.
@@ -116,7 +119,7 @@ The proofs begin once the files' rows are read, and end at the timelines, before
 - Machines that race for one reel never get the same length, and the reels add up at every step.
 - A machine pulls a reel and feeds a lead-in from it before it cuts from it.
 - A bare end leaves its press as it is, and takes no time.
-- A fitted file whose presses are all empty changes neither the report nor the exit code, on generated files. The command hands what the file says to the shift, and starting with an applicator on takes no time and isn't shown.
+- A fitted file whose presses are all empty changes neither the report nor the exit code, on generated files. Starting with an applicator on takes no time and isn't shown.
 - The choice of reels, the times, the returns and the waits, and which waiting machine goes first, which are compared with a plain model, and don't depend on the order in which tasks run. So the same files and options give the same report.
 - The order of the batches, the options and their defaults, reading the files, telling which names and gauges are the same and writing the report. A script audits the report of a shift with 200,000 wires against its files. A million wires take about 3 s and 700 MB, or 1 GB if few of them can be supplied.
 - A script audits 50,000 batches of 200 applicator pairs on 20 machines against their crib. That shift takes under a second. Each choice looks at every pair that's left, so with 50,000 different pairs it takes about 5 s. The script also audits that shift with every applicator on a machine at the start, and one in which 20,000 machines start with one on.
