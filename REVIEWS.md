@@ -38,3 +38,36 @@ README.md or NOTES.md allows each of these, so none is counted as a bug. The fir
 - About 150 odd files and options: byte order marks, line endings, quotes, other encodings, repeated headers and columns, files that are empty, swapped or cut short, Unicode names, forms of numbers and gauges, the largest 64-bit values, and bad machines in the fitted file.
 - A link, a pipe and a folder as input, and a full or closed output.
 - Large shifts. A million wires took about 1 s, or 14 s when 5,000 reels of one wire ran out. 50,000 remnants took 6 s, 200,000 machines 1.4 s, and 80,000 batches against a crib of 300 applicators 24 s.
+
+## 2027-01-07, second review, of cdbfaaf
+
+The code is the same as in the review above, whose bug is still there. One more bug was found, which is rare but silent. No plan broke a rule, and nothing panicked.
+
+### Bug: an invisible mark in the heading `quantity` loses the quantities
+**Input.** These two files, with no options. The last heading ends in U+200E, a left-to-right mark, which can come with pasted text. On the screen it reads `quantity`.
+
+    printf 'reel,color,gauge,length_mm\nR1,red,1,100000\n' > reels.csv
+    printf 'order,color,gauge,length_mm,left_applicator,right_applicator,quantity\342\200\216\ndoor,red,1,1000,ring,spade,50\n' > orders.csv
+
+**Right answer.** Exit code 2 with `quantity` in the message, or else all 50 wires. README.md says that any other heading that reads `quantity` or `qty` is refused. It lets other spellings be ignored, but a planner can't see any difference in this one. A zero-width space in that place is refused, and so is this mark in a name or after the heading `color`.
+
+**What it did.** It printed "Cut 1 of 1 wire", gave no warning, and exited with 0. The same happens with U+200E or U+200F before the word, U+202A and U+202C around it, a soft hyphen or a zero-width space inside it, and U+200E after `Qty`.
+
+### For the owner to decide
+These aren't counted as bugs. The first can leave an order short with no warning.
+1. **Should a cell that swallows a row get a warning?** These hand-typed orders use `"` as a ditto mark. They give "Cut 2 of 2 wires" and exit with 0, and roof is nowhere in the report. By the rules of CSV, the two marks enclose one note of two lines. A single ditto mark is refused.
+
+       order,color,gauge,length_mm,left_applicator,right_applicator,note
+       door,red,1,1000,ring,spade,rush
+       dash,red,1,900,ring,spade,"
+       roof,red,1,800,ring,spade,"
+
+2. **Should an option that's given twice be refused?** `--fitted a.csv --fitted b.csv` uses just b.csv, and doesn't say so. The plan then fits a ring and a spade that a.csv has on already.
+3. **Should a line of only spaces be skipped, as an empty one is?** A line with one space or tab, or a row such as ` , , , , , `, refuses the run. The message gives its line.
+
+### What was tried
+- 10,000 random shifts against a new model, written from the tickets and NOTES.md, this time comparing the whole report byte for byte. That adds the "Applicator changes" table, the idle headings, the layout and the last line. They had up to 200 rows and 40 machines, with quantities, cribs, fitted presses, shuffled columns and notes of several lines. All agreed.
+- Every Unicode character in a color, composed in one file and decomposed in the other, and about 150,000 names made of spaces, accents and digits. Each matched its reel, or was refused as a control character.
+- About 150 odd quantities, headings, rows, times and options, and the line that a message gives after blank lines and cells of several lines.
+- A file replaced during 100 runs, a file joined to itself, a report as input, one pipe as both files, a slow reader, a limit on the output's size, and signals during a run. No partial report exited with 0 or 1.
+- Large inputs, of which none took more than 10 s: a million empty rows, 16,384 columns, 3 million rows (1.9 GB of memory), and a million batches on a million machines (3.9 GB). A million wires in 45,665 batches, with 3,000 reels, a crib and fitted presses, took 2 s on 20 machines, and gave the same report on 1, 2 and 4 cores.
