@@ -1,7 +1,7 @@
 # Notes
 
 ## Open questions about the spec
-- What should happen if `--fitted` has more of an applicator on the presses than `--crib` lists, or one that it doesn't list? No plan could keep rule 9, so for now the run is refused. The crib has to list all that I own, including what's on the machines.
+None.
 
 ## Rules that must always hold
 1. No wire is cut from a reel unless what's left on the reel, minus the lead-in, covers it, even when two machines want that reel.
