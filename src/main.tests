@@ -1175,3 +1175,14 @@ test "a fitted file whose presses are all empty changes nothing" (
     expect result.exit_code <= 1 and result == run_command(command)
   })
 }
+
+const long_reel = "reel,color,gauge,length_mm\nR1,red,1,100000\n"
+
+test "a quantity heading that was pasted with an invisible mark is refused" with scenarios {
+  heading = each("quantity\u{200e}", "quan\u{ad}tity", "quan\u{200b}tity")
+  cut_list = "{order_header.trim()},{heading}\ndoor,red,1,1000,ring,spade,50\n"
+  with_tool(() => {
+    expect plan(long_reel, cut_list)
+      == refusal("orders: quantity: retype the heading quantity as just quantity, on line 1")
+  })
+}
