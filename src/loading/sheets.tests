@@ -171,11 +171,34 @@ test "no kind of space hides a quantity heading" {
   }
 }
 
+// Every character that doesn't show.
+fn invisibles() -> List<Char> {
+  var chars = List<Char>()
+  for code in 0..=0x10ffff {
+    if Char.of(u32(code)) is some(char) and unicode.is_default_ignorable(char) { chars.push(char) }
+  }
+
+  chars
+}
+
+test "no invisible character hides a quantity heading, wherever it is" {
+  for mark in invisibles() {
+    for word in ["quantity", "Qty"] {
+      var headings: List<Text> = ["{mark} {mark}{word}{mark}\u{a0}{mark}"]
+      for at in 0..=word.size { headings.push("{word[..at]}{mark}{word[at..]}") }
+      for heading in headings {
+        expect wire_problem("{wire_header.trim()},{heading}\nH1,red,0.5,90,A,B,2")
+          == "quantity: retype the heading {word} as just quantity, on line 1"
+      }
+    }
+  }
+}
+
 test "any other spelling of quantity is ignored, and so is every spelling in the reels" {
-  other = each("qty.", "quantities", "order quantity", "count")
+  other = each("qty.", "quantities", "order quantity", "count", "qty.\u{200e}", "q ty")
   expect read_wires(with_quantities(other, ["5"])).size == 1
 
-  heading = each("quantity", "Quantity", "qty")
+  heading = each("quantity", "Quantity", "qty", "quantity\u{200e}")
   expect read_reels("{heading},{heading},{reel_header}-1,,R1,red,0.5,5")
     == read_reels("{reel_header}R1,red,0.5,5")
 }
