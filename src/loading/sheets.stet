@@ -144,7 +144,7 @@ fn has_quantity_column(text: Str) -> Bool {
   header = read_header(text)
   var is_found = false
   for heading in header.row {
-    word = unicode.trim_where(heading, is_blank)
+    word = visible_word(heading)
     if heading.trim_chars(cell_padding) == "quantity" {
       is_found = true
     } else if word.equals_no_case_ascii("quantity") or word.equals_no_case_ascii("qty") {
@@ -155,6 +155,16 @@ fn has_quantity_column(text: Str) -> Bool {
   }
 
   is_found
+}
+
+// A heading as it reads on the screen, without the spaces around it.
+fn visible_word(heading: Str) -> Text {
+  var visible = ""
+  for char in heading.chars {
+    if not unicode.is_default_ignorable(char) { visible.push_char(char) }
+  }
+
+  unicode.trim_where(visible, is_blank)
 }
 
 fn read_rows<Row: csv.Csv + Owned>(text: Str, allow_missing: [Str] = []) -> List<Row> {
