@@ -1177,6 +1177,7 @@ test "a fitted file whose presses are all empty changes nothing" (
 }
 
 const long_reel = "reel,color,gauge,length_mm\nR1,red,1,100000\n"
+const round_times = "--feed-speed 1000 --cut-time 1s --reel-change 10s --applicator-change 1m"
 
 test "a quantity heading that was pasted with an invisible mark is refused" with scenarios {
   heading = each("quantity\u{200e}", "quan\u{ad}tity", "quan\u{200b}tity")
@@ -1184,5 +1185,65 @@ test "a quantity heading that was pasted with an invisible mark is refused" with
   with_tool(() => {
     expect plan(long_reel, cut_list)
       == refusal("orders: quantity: retype the heading quantity as just quantity, on line 1")
+  })
+}
+
+test "an order between two ditto marks refuses the run" with scenarios {
+  cut_list = """
+    order,color,gauge,length_mm,left_applicator,right_applicator,note
+    door,red,1,1000,ring,spade,rush
+    dash,red,1,900,ring,spade,"
+    roof,red,1,800,ring,spade,"
+
+    """
+
+  with_tool(() => {
+    expect plan(long_reel, cut_list)
+      == refusal("orders: quotes join lines that look like separate rows, starting on line 3")
+  })
+}
+
+test "a note of two lines is read, even if the second has nearly a row's commas" with scenarios {
+  cut_list = """
+    \u{feff}quantity,order,color,gauge,length_mm,left_applicator,right_applicator,note
+    2,door,red,1,1000,ring,spade,"rush
+    pins 1, 2, 3, 4, 5, 6, 7"
+    1,roof,red,1,800,ring,spade,
+
+    """
+
+  stdout = """
+    Machine 1
+      0:00:00.000  take batch 1: 3 wires of red 1, applicators ring / spade
+      0:00:00.000  pull reel R1
+      0:00:10.000  fit left applicator ring
+      0:01:10.000  fit right applicator spade
+      0:02:10.000  feed a lead-in of 100 mm from R1
+      0:02:10.100  cut door #1, 1000 mm from R1
+      0:02:12.100  cut door #2, 1000 mm from R1
+      0:02:14.100  cut roof #1, 800 mm from R1
+      0:02:15.900  finish
+
+    Applicator changes
+             time  machine  end    from  to
+      0:00:10.000        1  left   -     ring
+      0:01:10.000        1  right  -     spade
+
+    Reels (mm)
+      reel  color  gauge   start  cuts  lead-ins  leftover
+      R1    red    1      100000  2800       100     97100
+
+    Not supplied
+      none
+
+    Cut 3 of 3 wires in 1 batch, in 0:02:15.900.
+
+    """
+
+  with_tool(() => {
+    write_file("reels", long_reel)
+    write_file("orders", cut_list)
+    expect run_command("reels orders --machines 1 --lead-in 100 {round_times}")
+      == CommandResult { stdout }
   })
 }
