@@ -448,3 +448,85 @@ test "with a crib, no more of an applicator can be fitted than it lists" {
   expect fitted_problem("{fitted_header}1,ring,{unowned}", crib)
     == "applicator {unowned} is on 1 press, but the crib lists 0"
 }
+
+// In `row`, # stands for the row's number.
+table File | header: Str   | row: Str {
+  reels    | reel_header   | "R#,red,1,5"
+  orders   | wire_header   | "H#,red,1,5,A,B"
+  crib     | crib_header   | "A#,1"
+  fitted   | fitted_header | "#,A,B"
+}
+
+// Returns how many rows were read, or else why the file was refused.
+fn File.read(self, text: Str) -> Text {
+  rows = match self {
+    :reels => read_reels(text).size
+    :orders => read_wires(text).size
+    :crib => read_crib(text).counts.size
+    :fitted => read_fitted(text, machines: 1000).presses.size
+  } catch e {
+    return e.message
+  }
+
+  "read {rows}"
+}
+
+// Returns the header, as number 0, or a row, with a note in a column that's counted from 0.
+fn File.with_note(self, number: Int, note: Str, column: Int) -> Text {
+  line = if number == 0 { "{@header.trim()}" } else { @row.replace("#", "{number}") }
+  var cells = line.split(',').map(cell => "{cell}")
+  cells.insert(column % (cells.size + 1), note)
+  cells.join(",")
+}
+
+table Note | typed: Str {
+  empty    | ""
+  word     | "rush"
+  quoted   | `"a, ""b"""`
+  ditto    | `"`
+  opening  | `"a`
+  closing  | `b"`
+}
+
+test "a row that was typed with all its cells is read, or else the file is refused" (
+  heading: Note,
+  notes: List<Note>,
+  column: u8,
+) {
+  (file, ending) = (each(File.all), each("\n", "\r\n"))
+  var text = file.with_note(0, heading.typed, column)
+  for at, note in notes {
+    text.add(ending + file.with_note(at + 1, note.typed, column))
+  }
+
+  has_stray_quote = (notes + [heading]).any(note => note is :ditto | :opening | :closing)
+  result = file.read(text)
+  expect result == "read {notes.size}" or (has_stray_quote and not result.starts_with("read "))
+}
+
+type Commas = Int where 0 <= it <= 7
+
+test "a note of several lines is refused just if two lines have as many commas as the header" (
+  note_lines: List<Commas>,
+  column: u8,
+) {
+  (file, ending) = (each(File.all), each("\n", "\r\n"))
+  note = note_lines.map(commas => "a,".repeat(commas)).join(ending)
+  header = file.with_note(0, "note", column)
+  row = file.with_note(2, "\"{note}\"", column)
+  rows = [
+    header,
+    "",
+    file.with_note(1, "\"a{ending}b\"", column),
+    row,
+    file.with_note(3, "", column),
+  ]
+
+  full_lines = row.lines().count(line => line.count(",") >= header.count(","))
+  expect file.read(rows.join(ending))
+    == if full_lines >= 2 {
+      "quotes join lines that look like separate rows, starting on line 5"
+    } else {
+      "read 3"
+    }
+}
