@@ -1,7 +1,7 @@
 # Notes
 
 ## Open questions about the spec
-None.
+- Should a row also be refused if just one of its later lines has a row's commas? The rule for rows of several lines needs two such lines, so it misses a ditto mark on a row that I left short. If the note is the third column, `dash,red,"` and then `roof,red,",1,800,ring,spade` are read as one row for dash, and roof is lost, against rule 13. A real note could be written just so, and the ticket has those read as before, so for now it's accepted.
 
 ## Rules that must always hold
 1. No wire is cut from a reel unless what's left on the reel, minus the lead-in, covers it, even when two machines want that reel.
@@ -16,6 +16,7 @@ None.
 10. Machines never wait on each other for ever.
 11. A `--fitted` file whose presses are all empty gives just the report and exit code of a run without one.
 12. The first change at any press is from the applicator that `--fitted` gives it, or is a fit if the press is empty, as it also is once that applicator has been returned.
+13. A row that I typed with all its cells never vanishes into another row's note.
 
 ## Other rules
 - Spaces of any kind around a name are dropped. Inside it, a no-break or other special space counts as a plain one, and an accent is the same whether or not it's stored with its letter. Otherwise names are compared exactly, so `Red` isn't `red`, and an order `1.0` isn't `1`. A name can't be blank or have control characters.
@@ -24,6 +25,7 @@ None.
 - A quantity is written as a length may be. A blank, negative or fractional one refuses the run, and the message gives its line. A row of 0 orders nothing, but its other cells must still be good.
 - Plain spaces and tabs around a heading are dropped. With any other kind of space around it, or one of Unicode's default-ignorable characters anywhere in it, `quantity` is refused as `Quantity` is. A byte order mark at the start of a file is no part of a heading.
 - A wire is at least 1 mm long, and a reel may be empty. No two reels have the same name. A length may be written as `5.0`, but not as `5.000`. Empty lines and rows of empty cells are skipped, and one bad row refuses the whole run.
+- The header is held to the rule for rows of several lines too.
 - A file's last line needs no line break, so a file that was cut short inside its last cell is read as it stands.
 - The applicator pair A/B isn't B/A. Each end has its own press and a wire is never turned around, so they make two batches.
 - Batches are numbered in order of left applicator, right applicator, color and gauge. Without a crib, a machine takes the next one, even if a later one would fit its applicators. A batch's wires are cut in the file's order.

@@ -169,6 +169,7 @@ fn visible_word(heading: Str) -> Text {
 
 fn read_rows<Row: csv.Csv + Owned>(text: Str, allow_missing: [Str] = []) -> List<Row> {
   refuse_repeated_columns(text, csv.column_names<Row>())
+  refuse_joined_rows(text)
   options = csv.Options {
     header_rules: csv.HeaderRules { duplicate_names: :first },  // Only ignored ones can repeat.
     max_row_bytes: text.size,  // The text is in memory already, so a row needs no limit.
@@ -189,6 +190,26 @@ fn refuse_repeated_columns(text: Str, columns: [Text]) {
       fail InvalidSheet { message: "{column}: two columns have this name, on line {header.line}" }
     }
   }
+}
+
+// Two stray quotes, such as ditto marks, are valid CSV for one cell that holds the rows between
+// them.
+fn refuse_joined_rows(text: Str) {
+  separators = read_header(text).row.size - 1
+  var rows = csv.reader(text, ',')
+  while next_valid_row(edit rows) {
+    if not rows.row.any(cell => cell.has('\n')) { continue }
+    if rows.row.join(",").lines().count(line => line.count(",") >= separators) >= 2 {
+      fail InvalidSheet {
+        message: "quotes join lines that look like separate rows, starting on line {rows.line}",
+      }
+    }
+  }
+}
+
+// Stops at a row that isn't CSV. Decoding refuses that one, unless it finds a mistake further up.
+fn next_valid_row(edit rows: csv.Reader) -> Bool {
+  rows.next() catch csv.ParseError(_) { false }
 }
 
 fn read_header(text: Str) -> csv.Reader {

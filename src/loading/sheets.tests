@@ -504,6 +504,16 @@ test "a row that was typed with all its cells is read, or else the file is refus
   expect result == "read {notes.size}" or (has_stray_quote and not result.starts_with("read "))
 }
 
+test "a comma inside a heading doesn't separate two headings" {
+  expect crib_problem("applicator,count,\"a, b, c\"\nring,1,\"\npin,1,\"")
+    == "quotes join lines that look like separate rows, starting on line 2"
+}
+
+test "a row that isn't CSV is refused, but doesn't hide a mistake above it" {
+  expect crib_problem("{crib_header}ring,1\npin,\"1") == "a quote isn't closed, on line 3"
+  expect crib_problem("{crib_header}ring,-1\npin,\"1") == "count: can't be negative, on line 2"
+}
+
 type Commas = Int where 0 <= it <= 7
 
 test "a note of several lines is refused just if two lines have as many commas as the header" (
