@@ -1247,3 +1247,33 @@ test "a note of two lines is read, even if the second has nearly a row's commas"
       == CommandResult { stdout }
   })
 }
+
+test "a second fitted file is refused, since the first would never be read" with scenarios {
+  with_tool(() => {
+    write_file("a.csv", "{fitted_header}1,ring,spade\n")
+    write_file("b.csv", "{fitted_header}2,pin,pin\n")
+    expect run_command("reels orders --fitted a.csv --fitted b.csv")
+      == refusal("--fitted was given twice (see --help)")
+  })
+}
+
+test "every option is refused if it's given twice, even with the same value" with scenarios {
+  (option, value) = each(
+    ("--crib", "crib"),
+    ("--fitted", "fitted"),
+    ("--machines", "3"),
+    ("--lead-in", "150"),
+    ("--feed-speed", "2000"),
+    ("--cut-time", "500ms"),
+    ("--reel-change", "45s"),
+    ("--applicator-change", "2m"),
+  )
+
+  with_tool(() => {
+    write_file("crib", "applicator,count\nA,2\nB,1\nC,1\n")
+    write_file("fitted", fitted_header)
+    expect run_command("reels orders {option} {value}").exit_code == 0
+    expect run_command("{option}{each(" ", "=")}{value} reels orders {option} {value}")
+      == refusal("{option} was given twice (see --help)")
+  })
+}
