@@ -64,6 +64,8 @@ Here is part of the first command's report. `dash #4` is the fourth wire of the 
 | `--reel-change` | 45s | The time to pull a reel |
 | `--applicator-change` | 2m | The time to change one applicator |
 
+An option that's given twice is refused, even with the same value.
+
 It exits with 0 if every wire was cut, 1 if some weren't supplied (as in the example), 2 for a bad file or option, and 3 if the report couldn't be written. A closed pipe, as after `| head`, ends it with 141. It changes no file. NOTES.md has the finer rules.
 
 ## What's proved

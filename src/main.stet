@@ -95,7 +95,7 @@ fn main() -> u8 {
   // A bad file or a lost report never passes for a finished plan. cli.report gives 0 for --help.
   claim if result <= 1 { dispatch returned _ or cli.report called }
 
-  options = cli.read<Options>("reelcut") catch e { return cli.report(e) }
+  options = cli.read<Options>("reelcut", reject_repeats: true) catch e { return cli.report(e) }
   is_complete = dispatch(options) catch failure {
     return match failure {
       :bad_input(message) => report_error(2, message)
