@@ -1277,3 +1277,51 @@ test "every option is refused if it's given twice, even with the same value" wit
       == refusal("{option} was given twice (see --help)")
   })
 }
+
+test "blank rows are skipped in all four files, above the header too" with scenarios {
+  rows = ",,\ndoor,red,1,1000,ring,spade,2\n , , , , , , \n,,,,,,,,,\n"
+  stdout = """
+    Machine 1
+      0:00:00.000  take batch 1: 2 wires of red 1, applicators ring / spade
+      0:00:00.000  pull reel R1
+      0:00:10.000  fit right applicator spade
+      0:01:10.000  feed a lead-in of 100 mm from R1
+      0:01:10.100  cut door #1, 1000 mm from R1
+      0:01:12.100  cut door #2, 1000 mm from R1
+      0:01:14.100  finish
+
+    Applicator changes
+             time  machine  end    from  to
+      0:00:10.000        1  right  -     spade
+
+    Reels (mm)
+      reel  color  gauge   start  cuts  lead-ins  leftover
+      R1    red    1      100000  2000       100     97900
+
+    Not supplied
+      none
+
+    Cut 2 of 2 wires in 1 batch, in 0:01:14.100.
+
+    """
+
+  with_tool(() => {
+    write_file("reels", ",,,\n{long_reel} \n")
+    write_file("orders", ",,,,,,\n\n{order_header.trim()},quantity\n{rows}")
+    write_file("crib", ",\napplicator,count\nring,1\n\t\nspade,1\n")
+    write_file("fitted", " \n{fitted_header},\n1,ring,none\n")
+    files = "reels orders --crib crib --fitted fitted"
+    expect run_command("{files} --machines 1 --lead-in 100 {round_times}")
+      == CommandResult { stdout }
+  })
+}
+
+test "a message's line counts the blank rows above it" with scenarios {
+  door = "door,red,1,1000,ring,spade"
+  with_tool(() => {
+    expect plan(long_reel, ",,,,,\n{order_header}{door}\n,,\ndash,red,1,long,ring,spade\n")
+      == refusal("orders: length_mm: must be a whole number, on line 5")
+    expect plan(long_reel, ",,,,,,\n{order_header.trim()},Q\u{ad}ty\n{door},50\n")
+      == refusal("orders: quantity: retype the heading Qty as just quantity, on line 2")
+  })
+}
