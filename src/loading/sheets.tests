@@ -540,3 +540,66 @@ test "a note of several lines is refused just if two lines have as many commas a
       "read 3"
     }
 }
+
+table BlankCell | typed: Str {
+  empty         | ""
+  space         | " "
+  tab           | "\t"
+  no_break      | "\u{a0} "
+  zero_width    | "\u{200b}"
+  quoted        | `""`
+  two_lines     | "\" \n\""
+}
+
+// Each blank row goes before the line that has its position, or else at the end.
+data BlankRow { position: u8, cells: List<BlankCell> }
+
+fn with_blank_rows(lines: [Text], blanks: [BlankRow], ending: Str) -> Text {
+  var rows = List<Text>()
+  for at in 0..=lines.size {
+    for blank in blanks {
+      if Int(blank.position) % (lines.size + 1) != at { continue }
+      rows.push(blank.cells.map(cell => cell.typed).join(","))
+    }
+
+    if at < lines.size { rows.push(lines[at]) }
+  }
+
+  rows.join(ending)
+}
+
+test "blank rows change nothing but the line that a message gives" (blanks: List<BlankRow>) {
+  (file, ending, start) = (each(File.all), each("\n", "\r\n"), each("", "\u{feff}"))
+  notes = ["note", "rush", "\"a\n \n\nb\"", "last"]
+  lines = List.filled_by(notes.size, number => file.with_note(number, notes[number], column: 0))
+  text = start + with_blank_rows(lines, blanks, ending)
+  expect file.read(text) == "read 3"
+
+  // A row isn't blank if just its note is filled in.
+  note_alone = "last" + ",".repeat(lines[0].count(","))
+  line = text.cut_text("last").0.count("\n") + 1
+  expect file.read(text.replace(lines[3], note_alone)).ends_with(", on line {line}")
+
+  no_header = start + with_blank_rows([], blanks, ending)
+  expect file.read(no_header).contains("there's no column with this name")
+}
+
+test "a row of any kind of space is blank" {
+  for space in spaces() + ['\t', '\u{b}', '\u{c}', '\u{85}', '\u{2028}', '\u{2029}'] {
+    expect File.crib.read("{space}\n{crib_header}{space},{space}\nring,1\n{space}") == "read 1"
+  }
+}
+
+test "a blank row is no header to judge other rows by, and isn't judged by the header" {
+  header = "applicator,count,note\n"
+  joined = "quotes join lines that look like separate rows, starting on line 3"
+  expect File.crib.read(",,,,,\n{header}ring,1,\"\npin,1,\"") == joined
+  expect File.crib.read(" \n{header}ring,1,\"a\nb\"") == "read 1"
+  expect File.crib.read("{header},,\"\n\",,\nring,1,") == "read 1"
+  expect File.crib.read(",\ncount,{header}") == "count: two columns have this name, on line 2"
+}
+
+test "a line inside a note isn't a row, even if it looks like a blank one" {
+  expect File.crib.read("applicator,count,note\nring,1,\"a\n,,\nb\"")
+    == "quotes join lines that look like separate rows, starting on line 2"
+}
