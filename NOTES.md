@@ -17,6 +17,7 @@
 11. A `--fitted` file whose presses are all empty gives just the report and exit code of a run without one.
 12. The first change at any press is from the applicator that `--fitted` gives it, or is a fit if the press is empty, as it also is once that applicator has been returned.
 13. A row that I typed with all its cells never vanishes into another row's note.
+14. Adding blank rows to any file, above its header or between or after its rows, changes neither the report nor the exit code.
 
 ## Other rules
 - Spaces of any kind around a name are dropped. Inside it, a no-break or other special space counts as a plain one, and an accent is the same whether or not it's stored with its letter. Otherwise names are compared exactly, so `Red` isn't `red`, and an order `1.0` isn't `1`. A name can't be blank or have control characters.
@@ -24,8 +25,9 @@
 - Columns may come in any order, and others are ignored, even if two have the same name. A column that's used can't be there twice. Only the orders have quantities, so such columns are ignored in the other files.
 - A quantity is written as a length may be. A blank, negative or fractional one refuses the run, and the message gives its line. A row of 0 orders nothing, but its other cells must still be good.
 - Plain spaces and tabs around a heading are dropped. With any other kind of space around it, or one of Unicode's default-ignorable characters anywhere in it, `quantity` is refused as `Quantity` is. A byte order mark at the start of a file is no part of a heading.
-- A wire is at least 1 mm long, and a reel may be empty. No two reels have the same name. A length may be written as `5.0`, but not as `5.000`. Empty lines and rows of empty cells are skipped, and one bad row refuses the whole run.
-- The header is held to the rule for rows of several lines too.
+- A wire is at least 1 mm long, and a reel may be empty. No two reels have the same name. A length may be written as `5.0`, but not as `5.000`. One bad row refuses the whole run.
+- The header is held to the rule for rows of several lines too, but a blank row is skipped however many lines it has. A file with only blank rows is refused.
+- A message gives the line as an editor counts it, with the blank rows.
 - A file's last line needs no line break, so a file that was cut short inside its last cell is read as it stands.
 - The applicator pair A/B isn't B/A. Each end has its own press and a wire is never turned around, so they make two batches.
 - Batches are numbered in order of left applicator, right applicator, color and gauge. Without a crib, a machine takes the next one, even if a later one would fit its applicators. A batch's wires are cut in the file's order.

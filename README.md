@@ -24,6 +24,8 @@ The files are CSV with a header, and lengths are whole millimeters.
 
 Each row of the orders is one wire, unless they have a `quantity` column. A row then counts as that many copies of itself, one after another, and the file may order 1,000,000 wires in all. Any other heading that reads `quantity` or `qty` with capitals and invisible characters disregarded, such as `Quantity`, is refused. Any other spelling, such as `Qty.` or `count`, is ignored, so each row is then one wire.
 
+In all four files, a row whose cells are all empty or only spaces of any kind is skipped, wherever it is and however many cells it has. The header is the first row that's left.
+
 A cell in quotes, such as a note, may have several lines. But two ditto marks (`"`) would make one such note of the rows between them. So in all four files, a row that runs over several lines is refused if two of those lines each have at least as many commas as separate the headings. Commas inside quotes count, and the message gives the line where the row starts.
 
 A gauge such as `1.0` or `0.50` is read as `1` or `0.5`. The applicator `none` means a bare end, for which the machine changes nothing.

@@ -167,7 +167,8 @@ fn visible_word(heading: Str) -> Text {
   unicode.trim_where(visible, is_blank)
 }
 
-fn read_rows<Row: csv.Csv + Owned>(text: Str, allow_missing: [Str] = []) -> List<Row> {
+fn read_rows<Row: csv.Csv + Owned>(file: Str, allow_missing: [Str] = []) -> List<Row> {
+  text = clear_blank_rows(file)
   refuse_repeated_columns(text, csv.column_names<Row>())
   refuse_joined_rows(text)
   options = csv.Options {
@@ -182,6 +183,20 @@ fn read_rows<Row: csv.Csv + Owned>(text: Str, allow_missing: [Str] = []) -> List
     fail InvalidSheet { message: "{e}" }
   }
 }
+
+// Turns blank rows into empty lines, which the CSV readers skip but still count in line numbers.
+fn clear_blank_rows(text: Str) -> Text {
+  var lines = text.split('\n').list(), rows = csv.reader(text, ',')
+  while next_valid_row(edit rows) {
+    if not is_blank_row(rows.row) { continue }
+    last_line = rows.line + rows.row.sum(cell => cell.count("\n"))
+    for line in rows.line..=last_line { lines[line - 1] = "" }
+  }
+
+  lines.join("\n")
+}
+
+fn is_blank_row(cells: [Text]) -> Bool { cells.all(cell => cell.is_blank()) }
 
 fn refuse_repeated_columns(text: Str, columns: [Text]) {
   header = read_header(text)
@@ -214,6 +229,8 @@ fn next_valid_row(edit rows: csv.Reader) -> Bool {
 
 fn read_header(text: Str) -> csv.Reader {
   var header = csv.reader(text, ',')
-  _ = header.next() catch e { fail InvalidSheet { message: "{e}" } }
-  header
+  loop {
+    is_found = header.next() catch e { fail InvalidSheet { message: "{e}" } }
+    if not is_found or not is_blank_row(header.row) { return header }
+  }
 }
