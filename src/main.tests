@@ -1325,3 +1325,11 @@ test "a message's line counts the blank rows above it" with scenarios {
       == refusal("orders: quantity: retype the heading Qty as just quantity, on line 2")
   })
 }
+
+test "a machine with a number of 20 digits is named" with scenarios {
+  fitted = "{fitted_header}99999999999999999999,ring,spade\n"
+  with_tool(() => {
+    expect plan_with_fitted(orders, fitted, machines: 3)
+      == refusal("fitted: there's no machine 99999999999999999999, as --machines is 3")
+  })
+}
