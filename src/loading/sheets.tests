@@ -439,6 +439,41 @@ test "a machine can't be listed twice or be one that the shop lacks, even with e
     == "there's no machine {missing}, as --machines is 20"
 }
 
+type Digit = Int where 0 <= it <= 9
+
+test "a machine that the shop lacks is named, however long its number is" (digits: List<Digit>) {
+  number = "21{digits.map(digit => "{digit}").join("")}{"0".repeat(each(0, 17, 40, 6000))}"
+  (written, shown) = each((number, number), ("-{number}", "-{number}"), (" +00{number}.0 ", number))
+
+  expect fitted_problem("{fitted_header}1,ring,pin\n{written},ring,pin")
+    == "there's no machine {shown}, as --machines is 20"
+}
+
+test "a machine is written just as a length may be" {
+  for sign in ["", "+", "-", "--", "+ ", "\u{a0}"] {
+    for whole in ["", "0", "00", "7", "007", "70", "1e1", "1_0", "٧"] {
+      for fraction in ["", ".", ".0", ".00", ".000", ".0000", ".5", ".05", ".0.0", " .0"] {
+        cell = "{sign}{whole}{fraction}"
+        as_length = "{reel_header}R1,red,1,{cell}"
+        problem = reel_problem(as_length)
+        expect fitted_problem("{fitted_header}{cell},ring,pin")
+          == if problem == "accepted" {
+            number = read_reels(as_length)[0].start
+            if number == 7 {
+              "accepted"
+            } else {
+              "there's no machine {number}, as --machines is 20"
+            }
+          } else if problem.contains("negative") {
+            "there's no machine -{whole.trim_prefix("00")}, as --machines is 20"
+          } else {
+            problem.replace("length_mm", "machine")
+          }
+      }
+    }
+  }
+}
+
 test "with a crib, no more of an applicator can be fitted than it lists" {
   crib = read_crib("{crib_header}ring,2\ntab,0")
   expect fitted_problem("{fitted_header}1,ring,none\n9,none,ring", crib) == "accepted"
