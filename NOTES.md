@@ -2,6 +2,7 @@
 
 ## Open questions about the spec
 - Should a row also be refused if just one of its later lines has a row's commas? The rule for rows of several lines needs two such lines, so it misses a ditto mark on a row that I left short. If the note is the third column, `dash,red,"` and then `roof,red,",1,800,ring,spade` are read as one row for dash, and roof is lost, against rule 13. A real note could be written just so, and the ticket has those read as before, so for now it's accepted.
+- Should a length, a quantity or a count that's too large for 64 bits get a message of its own? It's refused with its column and line, but as "must be a whole number", though it is one. The ticket only names the machine, so for now these keep their wording.
 
 ## Rules that must always hold
 1. No wire is cut from a reel unless what's left on the reel, minus the lead-in, covers it, even when two machines want that reel.
@@ -57,7 +58,7 @@ With a crib:
 - A wait that takes time and ends in a batch is one line, `wait for applicators`, at the time when it began. No other wait is shown. A machine that gets no further batch finishes at the time when it began to wait, or is idle if it never had one and returned nothing.
 
 With `--fitted`:
-- A machine is a whole number from 1 to `--machines`, written as a length may be, so `1.0` is `1`. Rows may come in any order. A blank cell refuses the run. So does a machine that's listed twice or that I don't have, such as 0, even if its presses are empty, and the message gives its number.
+- A machine is a whole number from 1 to `--machines`, written as a length may be, so `1.0` is `1`. Rows may come in any order. A blank cell refuses the run. So does a machine that's listed twice or that I don't have, such as 0, even if its presses are empty, and the message gives its number, however long.
 - `none`, spelled just so, is an empty press, and a machine that isn't listed has two.
 - Starting with an applicator on takes no time, and isn't shown anywhere. From then on it's treated as one that the machine fitted itself.
 - With a crib, what's on the presses is part of what I own. If that's more of an applicator than the crib lists, the run is refused, even if no order needs it, and the message names it.

@@ -19,6 +19,11 @@ const cell_padding = ascii_set(" \t")  // This is what `trim_cells` drops.
 type Quantity = Int
   where it >= 0, "can't be negative", it <= max_wires, "can't be more than 1,000,000"
 
+// It's kept as text, so that one that's too long for an Int can still be named.
+type MachineNumber = Text
+  where not it.is_empty(), "is empty, but must be a whole number",
+    whole_number(it) is not none, "must be a whole number"
+
 data ReelRow { reel: Label, color: Label, gauge: Label, length_mm: Millimeters }
 
 data WireRow {
@@ -32,7 +37,7 @@ data WireRow {
 }
 
 data CribRow { applicator: Label, count: Count }
-data FittedRow { machine: Int, left_applicator: Label, right_applicator: Label }
+data FittedRow { machine: MachineNumber, left_applicator: Label, right_applicator: Label }
 
 ReelRow is csv.Csv
 WireRow is csv.Csv
@@ -81,15 +86,12 @@ pub fn read_fitted(text: Str, machines: Int, crib: Crib? = none) -> Fitted fails
 
   var fitted = Fitted()
   for row in read_rows<FittedRow>(text) {
-    if not (1 <= row.machine <= machines) {
-      fail InvalidSheet { message: "there's no machine {row.machine}, as --machines is {machines}" }
+    machine = find_machine(row.machine, machines)
+    if fitted.presses.has(machine) {
+      fail InvalidSheet { message: "machine {machine} is listed twice" }
     }
 
-    if fitted.presses.has(row.machine) {
-      fail InvalidSheet { message: "machine {row.machine} is listed twice" }
-    }
-
-    fitted.set(row.machine, to_name(row.left_applicator), to_name(row.right_applicator))
+    fitted.set(machine, to_name(row.left_applicator), to_name(row.right_applicator))
   }
 
   applicators = fitted.applicators()
@@ -101,6 +103,28 @@ pub fn read_fitted(text: Str, machines: Int, crib: Crib? = none) -> Fitted fails
   }
 
   fitted
+}
+
+fn find_machine(written: MachineNumber, machines: Int) -> Int {
+  number = whole_number(written) else panic("a machine's number is whole")
+  if number.to_int() is some(machine) and 1 <= machine <= machines { return machine }
+  fail InvalidSheet { message: "there's no machine {number}, as --machines is {machines}" }
+}
+
+// Reads a whole number of any size that's written as a length may be, and returns it as an Int
+// would print. 5.0 is whole, but 5.000 may mean five thousand.
+fn whole_number(cell: Str) -> Text? {
+  is_negative = cell.starts_with("-")
+  (digits, fraction) = cell.trim_prefix(if is_negative { "-" } else { "+" }).cut('.')
+  is_whole = if fraction is some(zeros) {
+    zeros.size is not 0 | 3 and zeros.bytes.all(byte => byte == '0')
+  } else {
+    not digits.is_empty()
+  }
+
+  if not is_whole or not digits.bytes.all(byte => byte.is_digit()) { return none }
+  magnitude = digits.trim_start_chars("0")
+  if magnitude.is_empty() { "0" } else if is_negative { "-{magnitude}" } else { "{magnitude}" }
 }
 
 pub fn read_wires(text: Str) -> List<Wire> fails InvalidSheet {
