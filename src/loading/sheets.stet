@@ -234,6 +234,8 @@ fn refuse_repeated_columns(text: Str, columns: [Text]) {
 // Two stray quotes, such as ditto marks, are valid CSV for one cell that holds the rows between
 // them.
 fn refuse_joined_rows(text: Str) {
+  if not text.has('"') { return }  // This saves most files a pass.
+
   separators = read_header(text).row.size - 1
   var rows = csv.reader(text, ',')
   while next_valid_row(edit rows) {
