@@ -192,3 +192,23 @@ tail -n 1 report | grep -q '^Cut 1,000,000 of 1,000,000 wires'
 echo dash,red,0.5,400,A,C >> written_out.csv
 timeout 50 "$PROGRAM" reels.csv written_out.csv > report
 tail -n 1 report | grep -q '^Cut 1,000,001 of 1,000,001 wires'
+
+# A million blank rows, and a note of a million lines, change nothing.
+printf '%s,note\ndoor,red,0.5,700,A,B,\n' $header > orders.csv
+"$PROGRAM" reels.csv orders.csv > report
+awk -v header=$header 'BEGIN {
+  for (i = 0; i < 500000; i++) print ",, ,"
+  print header ",note\ndoor,red,0.5,700,A,B,\""
+  for (i = 0; i < 1000000; i++) print "a, b"
+  print "\""
+  for (i = 0; i < 500000; i++) print " "
+}' > orders.csv
+timeout 20 "$PROGRAM" reels.csv orders.csv | cmp - report
+
+# A machine whose number has a million digits is named in full.
+awk 'BEGIN { for (i = 0; i < 100000; i++) printf "1234567890" }' > number
+{ echo $fitted_header; cat number; echo ,A,B; } > fitted.csv
+code=0
+timeout 20 "$PROGRAM" reels.csv orders.csv --fitted fitted.csv > report 2> err || code=$?
+[ $code = 2 ] || { echo "a long machine number: expected exit code 2, but got $code"; exit 1; }
+tr -cd 0-9 < err | head -c 1000000 | cmp - number
