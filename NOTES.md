@@ -25,7 +25,7 @@
 - In the reels and the orders, a gauge made only of the digits 0 to 9, with one point between them, loses the zeros at its end, and then the point if that's last. That short form is what's matched, batched, sorted and printed. Other gauges stay as written, such as `10`, `00`, `.50` and `1.0 mm2`.
 - Columns may come in any order, and others are ignored, even if two have the same name. A column that's used can't be there twice. Only the orders have quantities, so such columns are ignored in the other files.
 - A quantity is written as a length may be. A blank, negative or fractional one refuses the run, and the message gives its line. A row of 0 orders nothing, but its other cells must still be good.
-- Plain spaces and tabs around a heading are dropped. With any other kind of space around it, or one of Unicode's default-ignorable characters anywhere in it, `quantity` is refused as `Quantity` is. A byte order mark at the start of a file is no part of a heading.
+- Plain spaces and tabs around a heading are dropped. With any other kind of space around it, or one of Unicode's default-ignorable characters anywhere in it, `quantity` is refused as `Quantity` is. A byte order mark is skipped only at the very start of a file, before any blank rows.
 - A wire is at least 1 mm long, and a reel may be empty. No two reels have the same name. A length may be written as `5.0`, but not as `5.000`. One bad row refuses the whole run.
 - The header is held to the rule for rows of several lines too, but a blank row is skipped however many lines it has. A file with only blank rows is refused.
 - A message gives the line as an editor counts it, with the blank rows.

@@ -122,6 +122,8 @@ The proofs end at the timelines, before they're turned into text. So what the re
 - The four facts above, on generated shifts and in the reports of large ones.
 - Machines never wait on each other for ever. It's also checked whenever a machine starts to wait that another is still at work, so a mistake there would stop the run with a panic.
 - A file with quantities gives the report and exit code of its rows written out, on generated files and on one that orders a million wires.
+- Blank rows don't change what's read from any of the four files, and rows that all have their cells are each read or else refuse the file, whatever quotes are in their notes. Both are tested on generated files.
+- No invisible character hides a quantity heading, no option can be given twice, and a machine that you don't have is named, even with a million digits.
 - Machines that race for one reel never get the same length, and the reels add up at every step.
 - A machine pulls a reel and feeds a lead-in from it before it cuts from it.
 - A bare end leaves its press as it is, and takes no time.
