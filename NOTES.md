@@ -1,9 +1,5 @@
 # Notes
 
-## Open questions about the spec
-- Should a row also be refused if just one of its later lines has a row's commas? The rule for rows of several lines needs two such lines, so it misses a ditto mark on a row that I left short. If the note is the third column, `dash,red,"` and then `roof,red,",1,800,ring,spade` are read as one row for dash, and roof is lost, against rule 13. A real note could be written just so, and the ticket has those read as before, so for now it's accepted.
-- Should a length, a quantity or a count that's too large for 64 bits get a message of its own? It's refused with its column and line, but as "must be a whole number", though it is one. The ticket only names the machine, so for now these keep their wording.
-
 ## Rules that must always hold
 1. No wire is cut from a reel unless what's left on the reel, minus the lead-in, covers it, even when two machines want that reel.
 2. Every reel adds up to the millimeter: what it started with is its cuts, plus its lead-ins, plus what's left.
@@ -17,7 +13,7 @@
 10. Machines never wait on each other for ever.
 11. A `--fitted` file whose presses are all empty gives just the report and exit code of a run without one.
 12. The first change at any press is from the applicator that `--fitted` gives it, or is a fit if the press is empty, as it also is once that applicator has been returned.
-13. A row that I typed with all its cells never vanishes into another row's note.
+13. In a file in which I typed every row with all its cells, no row vanishes into another row's note.
 14. Adding blank rows to any file, above its header or between or after its rows, changes neither the report nor the exit code.
 
 ## Other rules

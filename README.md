@@ -26,7 +26,7 @@ Each row of the orders is one wire, unless they have a `quantity` column. A row 
 
 In all four files, a row whose cells are all empty or only spaces of any kind is skipped, wherever it is and however many cells it has. The header is the first row that's left.
 
-A cell in quotes, such as a note, may have several lines. But two ditto marks (`"`) would make one such note of the rows between them. So in all four files, a row that runs over several lines is refused if two of those lines each have at least as many commas as separate the headings. Commas inside quotes count, and the message gives the line where the row starts.
+A cell in quotes, such as a note, may have several lines. But two ditto marks (`"`) would make one such note of the rows between them. So in all four files, a row that runs over several lines is refused if two of those lines each have at least as many commas as separate the headings. Commas inside quotes count, and the message gives the line where the row starts. A ditto mark on a row that was left short can still swallow the next row.
 
 A gauge such as `1.0` or `0.50` is read as `1` or `0.5`. The applicator `none` means a bare end, for which the machine changes nothing.
 
