@@ -2,12 +2,53 @@
 import server/scenarios { CommandResult, run_command, start_command, write_file }
 import shop/samples { SampleWire }
 
-const reels = "reel,color,gauge,length_mm\nR1,red,0.5,3000\n"
+const reel_header = "reel,color,gauge,length_mm\n"
 const order_header = "order,color,gauge,length_mm,left_applicator,right_applicator\n"
-const orders = "{order_header}H1,red,0.5,1000,A,B\nH2,red,0.5,500,A,C\n"
+const crib_header = "applicator,count\n"
+const fitted_header = "machine,left_applicator,right_applicator\n"
 
+const short_reel = "{reel_header}R1,red,0.5,3000\n"
+const long_reel = "{reel_header}R1,red,1,100000\n"
+const thick_reels = "{reel_header}R1,red,1,50000\nB1,black,1,50000\n"
+const thin_reels = "{reel_header}R1,red,0.5,9000\nB1,black,0.5,9000\n"
+const two_wires = "{order_header}H1,red,0.5,1000,A,B\nH2,red,0.5,500,A,C\n"
+
+// With these options, a timeline is easy to work out by hand.
+const round_times =
+  "--lead-in 100 --feed-speed 1000 --cut-time 1s --reel-change 10s --applicator-change 1m"
+
+// The disk starts with the files reels and orders.
 fn with_tool(scene: fn()) {
-  scenarios.run(main, autostart: false, files: [("reels", reels), ("orders", orders)], scene)
+  scenarios.run(
+    main,
+    autostart: false,
+    files: [("reels", short_reel), ("orders", two_wires)],
+    scene,
+  )
+}
+
+// Runs the tool on files with these contents, each of which includes its header.
+fn plan(
+  reels: Str,
+  orders: Str,
+  options: Str = "",
+  crib: Str? = none,
+  fitted: Str? = none,
+) -> CommandResult {
+  write_file("reels", reels)
+  write_file("orders", orders)
+  var command = "reels orders {options}"
+  for (name, file) in [("crib", crib), ("fitted", fitted)] {
+    contents = file else continue
+    write_file(name, contents)
+    command.add(" --{name} {name}")
+  }
+
+  run_command(command)
+}
+
+fn refusal(message: Str) -> CommandResult {
+  CommandResult { exit_code: 2, stderr: "reelcut: {message}\n" }
 }
 
 test "every option reaches the shift" with scenarios {
@@ -72,35 +113,29 @@ test "when two machines want a reel's last length, the first gets it and the exi
 
 test "an empty rack supplies nothing, and no orders are no trouble" with scenarios {
   with_tool(() => {
-    write_file("no_reels", "reel,color,gauge,length_mm\n")
-    write_file("no_orders", order_header)
-    short = run_command("no_reels orders")
+    short = plan(reel_header, two_wires)
     expect short.exit_code == 1 and short.stdout.contains("Cut 0 of 2 wires")
-    idle = run_command("{each("reels", "no_reels")} no_orders")
+    idle = plan(each(short_reel, reel_header), order_header)
     expect idle.exit_code == 0 and idle.stdout.contains("Cut 0 of 0 wires")
   })
 }
 
 test "the largest numbers don't overflow" with scenarios {
   largest = Int.max_value()
+  rack = "{reel_header}R1,r,1,{largest}\nR2,r,1,{largest}\n"
+  cut_list = order_header + "H1,r,1,{largest},A,B\n".repeat(2)
+  times = "--feed-speed 1 --cut-time 0s --reel-change 0s --applicator-change 0s"
   with_tool(() => {
-    write_file("reels", "reel,color,gauge,length_mm\nR1,r,1,{largest}\nR2,r,1,{largest}\n")
-    write_file("orders", order_header + "H1,r,1,{largest},A,B\n".repeat(2))
-    times = "--feed-speed 1 --cut-time 0s --reel-change 0s --applicator-change 0s"
-    result = run_command("reels orders --machines {largest} --lead-in 0 {times}")
+    result = plan(rack, cut_list, "--machines {largest} --lead-in 0 {times}")
     expect result.exit_code == 0
     expect result.stdout.contains("Machines 2 to {largest}\n  idle\n")
     expect result.stdout.ends_with("in 5124095576030431:00:14.000.\n")
   })
 }
 
-fn refusal(message: Str) -> CommandResult {
-  CommandResult { exit_code: 2, stderr: "reelcut: {message}\n" }
-}
-
 test "a bad file or option is refused with 2, and nothing is printed" with scenarios {
   with_tool(() => {
-    write_file("bad", "{orders}H3,red,0.5,0,A,B\n")
+    write_file("bad", "{two_wires}H3,red,0.5,0,A,B\n")
     expect run_command("reels bad") == refusal("bad: length_mm: must be at least 1, on line 4")
     expect run_command("x orders") == refusal("x: no such file or folder")
     expect run_command("reels orders --machines 0")
@@ -125,18 +160,9 @@ test "a reader that goes away ends the tool with 141" with scenarios {
 test "a wire is cut from a reel whose color and gauge read the same as its own" with scenarios {
   stock = each("grün\u{a0},20 AWG", "grün,20\u{a0}AWG", "gru\u{308}n,20 AWG")
   with_tool(() => {
-    write_file("reels", "reel,color,gauge,length_mm\nR1,grün,20 AWG,3000\n")
-    write_file("orders", "{order_header}H1,{stock},1000,A,B\n")
-    result = run_command("reels orders")
+    result = plan("{reel_header}R1,grün,20 AWG,3000\n", "{order_header}H1,{stock},1000,A,B\n")
     expect result.exit_code == 0 and result.stdout.contains("cut H1 #1, 1000 mm from R1\n")
   })
-}
-
-// Runs the tool on files with these contents.
-fn plan(rack: Str, cut_list: Str, machines: Int = 3) -> CommandResult {
-  write_file("reels", rack)
-  write_file("orders", cut_list)
-  run_command("reels orders --machines {machines}")
 }
 
 test "a row counts as many wires as its quantity" with scenarios {
@@ -186,7 +212,7 @@ test "a row counts as many wires as its quantity" with scenarios {
     """
 
   with_tool(() => {
-    expect plan(rack, cut_list, machines: 1) == CommandResult { exit_code: 1, stdout }
+    expect plan(rack, cut_list, "--machines 1") == CommandResult { exit_code: 1, stdout }
   })
 }
 
@@ -207,10 +233,10 @@ test "a file with quantities gives just what it would with its rows written out"
     written_out.add(line.repeat(row.quantity))
   }
 
-  rack = "reel,color,gauge,length_mm\nR1,red,thin,3000\nR2,red,thin,900\nB1,blue,thick,9000\n"
+  rack = "{reel_header}R1,red,thin,3000\nR2,red,thin,900\nB1,blue,thick,9000\n"
   with_tool(() => {
-    result = plan(rack, counted, more_machines + 1)
-    expect result == plan(rack, written_out, more_machines + 1)
+    result = plan(rack, counted, "--machines {more_machines + 1}")
+    expect result == plan(rack, written_out, "--machines {more_machines + 1}")
     expect result.stdout.contains(" of {rows.sum(row => row.quantity).with_commas()} wire")
   })
 }
@@ -227,10 +253,7 @@ test "a quantity that can't be used refuses the run, and the message says so" wi
 
   rows = "door,red,1,1000,ring,spade,{first}\ndash,red,1,1000,ring,spade,{second}\n"
   with_tool(() => {
-    result = plan(
-      "reel,color,gauge,length_mm\nR1,red,1,100000\n",
-      "{order_header.trim()},{heading}\n{rows}",
-    )
+    result = plan(long_reel, "{order_header.trim()},{heading}\n{rows}")
     expect result.exit_code == 2 and result.stdout == "" and result.stderr.contains("quantity")
   })
 }
@@ -295,7 +318,7 @@ test "a gauge is matched, batched, sorted and printed without the zeros at its e
     """
 
   with_tool(() => {
-    expect plan(rack, cut_list, machines: 1) == CommandResult { exit_code: 1, stdout }
+    expect plan(rack, cut_list, "--machines 1") == CommandResult { exit_code: 1, stdout }
   })
 }
 
@@ -368,7 +391,7 @@ test "a bare end leaves its press as it is" with scenarios {
     """
 
   with_tool(() => {
-    expect plan(rack, cut_list, machines: 1) == CommandResult { stdout }
+    expect plan(rack, cut_list, "--machines 1") == CommandResult { stdout }
   })
 }
 
@@ -410,31 +433,22 @@ test "jumpers with two bare ends are cut on a machine with no applicators" with 
     """
 
   with_tool(() => {
-    expect plan(rack, cut_list, machines: 2) == CommandResult { stdout }
+    expect plan(rack, cut_list, "--machines 2") == CommandResult { stdout }
   })
 }
 
 test "only none, spelled just so, is a bare end" with scenarios {
   other = each("None", "NONE", "none.", "-")
   with_tool(() => {
-    result = plan(reels, "{order_header}H1,red,0.5,1000, none\u{a0},{other}\n")
+    result = plan(short_reel, "{order_header}H1,red,0.5,1000, none\u{a0},{other}\n")
     expect result.stdout.contains("fit right applicator {other}\n")
     expect not result.stdout.contains("fit left")
   })
 }
 
-// Runs the tool with a crib, on a long reel of red wire and one of black, and with round times.
-fn plan_with_crib(cut_list: Str, crib: Str, machines: Int) -> CommandResult {
-  write_file("reels", "reel,color,gauge,length_mm\nR1,red,1,50000\nB1,black,1,50000\n")
-  write_file("orders", cut_list)
-  write_file("crib", crib)
-  times = "--feed-speed 1000 --cut-time 1s --reel-change 10s --applicator-change 1m"
-  run_command("reels orders --crib crib --machines {machines} --lead-in 100 {times}")
-}
-
 test "a machine waits for an applicator until the change that takes it off has ended"
     with scenarios {
-  crib = "applicator,count\nflag,1\npin,1\nring,1\nspade,1\n"
+  crib = "{crib_header}flag,1\npin,1\nring,1\nspade,1\n"
   cut_list = """
     order,color,gauge,length_mm,left_applicator,right_applicator
     door,red,1,1000,flag,pin
@@ -488,7 +502,8 @@ test "a machine waits for an applicator until the change that takes it off has e
     """
 
   with_tool(() => {
-    expect plan_with_crib(cut_list, crib, machines: 2) == CommandResult { stdout }
+    expect plan(thick_reels, cut_list, "--machines 2 {round_times}", crib: crib)
+      == CommandResult { stdout }
   })
 }
 
@@ -557,13 +572,14 @@ test "a machine takes the batch with the fewest changes, and then the lowest num
     """
 
   with_tool(() => {
-    expect plan_with_crib(cut_list, crib, machines: 1) == CommandResult { stdout }
+    expect plan(thick_reels, cut_list, "--machines 1 {round_times}", crib: crib)
+      == CommandResult { stdout }
   })
 }
 
 test "a machine returns its applicators to swap their ends, and that wait isn't shown"
     with scenarios {
-  crib = "applicator,count\npin,1\nring,1\n"
+  crib = "{crib_header}pin,1\nring,1\n"
   cut_list = """
     order,color,gauge,length_mm,left_applicator,right_applicator
     door,red,1,1000,pin,ring
@@ -608,12 +624,13 @@ test "a machine returns its applicators to swap their ends, and that wait isn't 
     """
 
   with_tool(() => {
-    expect plan_with_crib(cut_list, crib, machines: 1) == CommandResult { stdout }
+    expect plan(thick_reels, cut_list, "--machines 1 {round_times}", crib: crib)
+      == CommandResult { stdout }
   })
 }
 
 test "no machine takes a batch that needs more of an applicator than the shop owns" with scenarios {
-  crib = "applicator,count\nring,1\nflag,0\n"
+  crib = "{crib_header}ring,1\nflag,0\n"
   cut_list = """
     order,color,gauge,length_mm,left_applicator,right_applicator,quantity
     door,red,1,1000,ring,ring,2
@@ -657,12 +674,13 @@ test "no machine takes a batch that needs more of an applicator than the shop ow
     """
 
   with_tool(() => {
-    expect plan_with_crib(cut_list, crib, machines: 1) == CommandResult { exit_code: 1, stdout }
+    expect plan(thick_reels, cut_list, "--machines 1 {round_times}", crib: crib)
+      == CommandResult { exit_code: 1, stdout }
   })
 }
 
 test "a machine that gets no further batch finishes when it began to wait" with scenarios {
-  crib = "applicator,count\nflag,1\npin,1\nring,1\nspade,1\n"
+  crib = "{crib_header}flag,1\npin,1\nring,1\nspade,1\n"
   cut_list = """
     order,color,gauge,length_mm,left_applicator,right_applicator
     door,red,1,1000,flag,pin
@@ -728,13 +746,14 @@ test "a machine that gets no further batch finishes when it began to wait" with 
     """
 
   with_tool(() => {
-    expect plan_with_crib(cut_list, crib, machines: 2) == CommandResult { stdout }
+    expect plan(thick_reels, cut_list, "--machines 2 {round_times}", crib: crib)
+      == CommandResult { stdout }
   })
 }
 
 test "a batch that pulls no reel gives its applicators back, and a machine that only waits is idle"
     with scenarios {
-  crib = "applicator,count\nflag,1\npin,1\nring,1\nspade,1\n"
+  crib = "{crib_header}flag,1\npin,1\nring,1\nspade,1\n"
   cut_list = """
     order,color,gauge,length_mm,left_applicator,right_applicator
     door,green,1,1000,flag,ring
@@ -782,12 +801,13 @@ test "a batch that pulls no reel gives its applicators back, and a machine that 
     """
 
   with_tool(() => {
-    expect plan_with_crib(cut_list, crib, machines: 2) == CommandResult { exit_code: 1, stdout }
+    expect plan(thick_reels, cut_list, "--machines 2 {round_times}", crib: crib)
+      == CommandResult { exit_code: 1, stdout }
   })
 }
 
 test "what one machine returns can set several going, in order of their numbers" with scenarios {
-  crib = "applicator,count\nflag,1\npin,1\nring,1\nspade,1\n"
+  crib = "{crib_header}flag,1\npin,1\nring,1\nspade,1\n"
   cut_list = """
     order,color,gauge,length_mm,left_applicator,right_applicator
     jumper,red,1,1000,none,none
@@ -798,7 +818,8 @@ test "what one machine returns can set several going, in order of their numbers"
     """
 
   with_tool(() => {
-    timelines = plan_with_crib(cut_list, crib, machines: 3).stdout.split_text("\n\n").list()
+    result = plan(thick_reels, cut_list, "--machines 3 {round_times}", crib: crib)
+    timelines = result.stdout.split_text("\n\n").list()
     waits = "0:00:12.100  wait for applicators\n  0:02:12.100  take batch"
     expect timelines[0].contains("{waits} 4:") and timelines[1].contains("{waits} 5:")
     expect timelines[2].ends_with("0:02:12.100  return right applicator pin\n  0:02:12.100  finish")
@@ -807,38 +828,24 @@ test "what one machine returns can set several going, in order of their numbers"
 
 test "a bad crib is refused with 2, and nothing is printed" with scenarios {
   cut_list = "{order_header}door,red,1,1000,ring,none\n"
+  (rows, problem) = each(
+    ("ring,1\nnone,2\n", "applicator none means a bare end, and can't be listed"),
+    ("ring,1\nspade,1\nspade,2\n", "applicator spade is listed twice"),
+  )
+
   with_tool(() => {
-    expect plan_with_crib(cut_list, "applicator,count\nring,1\nnone,2\n", machines: 2)
-      == refusal("crib: applicator none means a bare end, and can't be listed")
-    expect plan_with_crib(cut_list, "applicator,count\nring,1\nspade,1\nspade,2\n", machines: 2)
-      == refusal("crib: applicator spade is listed twice")
+    expect plan(thick_reels, cut_list, "--machines 2 {round_times}", crib: crib_header + rows)
+      == refusal("crib: {problem}")
     expect run_command("reels orders --crib x") == refusal("x: no such file or folder")
   })
 }
 
 test "a crib that lists nothing isn't the same as no crib" with scenarios {
   with_tool(() => {
-    result = plan_with_crib(orders, "applicator,count\n", machines: 1)
+    result = plan(thick_reels, two_wires, "--machines 1 {round_times}", crib: crib_header)
     expect result.exit_code == 1 and result.stdout.starts_with("Machine 1\n  idle\n")
     expect result.stdout.ends_with("Cut 0 of 2 wires in 2 batches, in 0:00:00.000.\n")
   })
-}
-
-const fitted_header = "machine,left_applicator,right_applicator\n"
-
-// Runs the tool with a fitted file and maybe a crib, on two reels and with round times.
-fn plan_with_fitted(cut_list: Str, fitted: Str, machines: Int, crib: Str? = none) -> CommandResult {
-  write_file("reels", "reel,color,gauge,length_mm\nR1,red,0.5,9000\nB1,black,0.5,9000\n")
-  write_file("orders", cut_list)
-  write_file("fitted", fitted)
-  times = "--feed-speed 1000 --cut-time 1s --reel-change 10s --applicator-change 1m"
-  var options = "--lead-in 100 {times}"
-  if crib is some(rows) {
-    write_file("crib", "applicator,count\n{rows}")
-    options.add(" --crib crib")
-  }
-
-  run_command("reels orders --fitted fitted --machines {machines} {options}")
 }
 
 test "applicators that are already on take no time, and aren't shown" with scenarios {
@@ -872,7 +879,8 @@ test "applicators that are already on take no time, and aren't shown" with scena
     """
 
   with_tool(() => {
-    expect plan_with_fitted(cut_list, fitted, machines: 1) == CommandResult { stdout }
+    expect plan(thin_reels, cut_list, "--machines 1 {round_times}", fitted: fitted)
+      == CommandResult { stdout }
   })
 }
 
@@ -916,7 +924,8 @@ test "without a crib, batches are taken in order, whatever is on" with scenarios
     """
 
   with_tool(() => {
-    expect plan_with_fitted(cut_list, fitted, machines: 1) == CommandResult { stdout }
+    expect plan(thin_reels, cut_list, "--machines 1 {round_times}", fitted: fitted)
+      == CommandResult { stdout }
   })
 }
 
@@ -977,7 +986,8 @@ test "each machine starts with its own row's applicators, or with none" with sce
     """
 
   with_tool(() => {
-    expect plan_with_fitted(cut_list, fitted, machines: 3) == CommandResult { stdout }
+    expect plan(thin_reels, cut_list, "--machines 3 {round_times}", fitted: fitted)
+      == CommandResult { stdout }
   })
 }
 
@@ -1019,13 +1029,14 @@ test "a bare end leaves on the applicator that the machine started with" with sc
     """
 
   with_tool(() => {
-    expect plan_with_fitted(cut_list, fitted, machines: 1) == CommandResult { stdout }
+    expect plan(thin_reels, cut_list, "--machines 1 {round_times}", fitted: fitted)
+      == CommandResult { stdout }
   })
 }
 
 test "with a crib, what's on a machine decides its first choice" with scenarios {
   fitted = "{fitted_header}1,ring,spade\n2,pin,none\n"
-  crib = "ring,9\nspade,9\npin,9\n"
+  crib = "{crib_header}ring,9\nspade,9\npin,9\n"
   cut_list = """
     order,color,gauge,length_mm,left_applicator,right_applicator
     door,red,0.5,900,ring,spade
@@ -1065,22 +1076,33 @@ test "with a crib, what's on a machine decides its first choice" with scenarios 
     """
 
   with_tool(() => {
-    expect plan_with_fitted(cut_list, fitted, machines: 2, crib: crib) == CommandResult { stdout }
+    expect plan(thin_reels, cut_list, "--machines 2 {round_times}", crib: crib, fitted: fitted)
+      == CommandResult { stdout }
   })
 }
 
 test "a bad fitted file is refused with 2, and nothing is printed" with scenarios {
   cut_list = "{order_header}door,red,0.5,900,ring,spade\n"
+  (rows, machines, problem) = each(
+    ("17,ring,spade\n17,ring,spade\n", 20, "machine 17 is listed twice"),
+    ("1,ring,spade\n41,pin,none\n", 3, "there's no machine 41, as --machines is 3"),
+    ("1,ring,\n", 1, "right_applicator: can't be blank, on line 2"),
+  )
+
+  options = "--machines {machines} {round_times}"
   with_tool(() => {
-    expect plan_with_fitted(cut_list, "{fitted_header}17,ring,spade\n17,ring,spade\n", machines: 20)
-      == refusal("fitted: machine 17 is listed twice")
-    expect plan_with_fitted(cut_list, "{fitted_header}1,ring,spade\n41,pin,none\n", machines: 3)
-      == refusal("fitted: there's no machine 41, as --machines is 3")
-    expect plan_with_fitted(cut_list, "{fitted_header}1,ring,\n", machines: 1)
-      == refusal("fitted: right_applicator: can't be blank, on line 2")
-    expect plan_with_fitted(cut_list, "{fitted_header}1,ring,none\n3,none,ring\n", 3, "ring,1")
-      == refusal("fitted: applicator ring is on 2 presses, but the crib lists 1")
+    expect plan(thin_reels, cut_list, options, fitted: fitted_header + rows)
+      == refusal("fitted: {problem}")
     expect run_command("reels orders --fitted x") == refusal("x: no such file or folder")
+  })
+}
+
+test "a run is refused if more of an applicator are fitted than the crib lists" with scenarios {
+  cut_list = "{order_header}door,red,0.5,900,ring,spade\n"
+  (crib, fitted) = ("{crib_header}ring,1", "{fitted_header}1,ring,none\n3,none,ring\n")
+  with_tool(() => {
+    expect plan(thin_reels, cut_list, round_times, crib: crib, fitted: fitted)
+      == refusal("fitted: applicator ring is on 2 presses, but the crib lists 1")
   })
 }
 
@@ -1088,6 +1110,7 @@ test "a machine beyond the number of batches takes one that only it is equipped 
     with scenarios {
   cut_list = "{order_header}door,red,0.5,900,ring,spade\n"
   last = Int.max_value()
+  crib = "{crib_header}ring,1\nspade,1"
   fitted = "{fitted_header}{last},ring,spade\n"
   timelines = """
     Machine 1
@@ -1108,7 +1131,8 @@ test "a machine beyond the number of batches takes one that only it is equipped 
     """
 
   with_tool(() => {
-    result = plan_with_fitted(cut_list, fitted, machines: last, crib: "ring,1\nspade,1")
+    result =
+      plan(thin_reels, cut_list, "--machines {last} {round_times}", crib: crib, fitted: fitted)
     expect result.exit_code == 0 and result.stdout.starts_with(timelines)
   })
 }
@@ -1116,6 +1140,7 @@ test "a machine beyond the number of batches takes one that only it is equipped 
 test "a machine that gets no batch still returns what it started with, if a batch is waiting"
     with scenarios {
   cut_list = "{order_header}door,red,0.5,900,ring,spade\n"
+  crib = "{crib_header}ring,1\nspade,1\npin,1"
   fitted = "{fitted_header}7,pin,none\n5,none,ring\n1,none,spade\n"
   timelines = """
     Machine 1
@@ -1142,7 +1167,7 @@ test "a machine that gets no batch still returns what it started with, if a batc
     """
 
   with_tool(() => {
-    result = plan_with_fitted(cut_list, fitted, machines: 9, crib: "ring,1\nspade,1\npin,1")
+    result = plan(thin_reels, cut_list, "--machines 9 {round_times}", crib: crib, fitted: fitted)
     expect result.exit_code == 0 and result.stdout.starts_with(timelines)
   })
 }
@@ -1162,22 +1187,13 @@ test "a fitted file whose presses are all empty changes nothing" (
     if is_listed { fitted.add("{index + 1},none,none\n") }
   }
 
+  crib = rings.map(count => "{crib_header}ring,{count}\nfork,{forks}\n")
   with_tool(() => {
-    write_file("orders", cut_list)
-    write_file("fitted", fitted)
-    var command = "reels orders --machines 6"
-    if rings is some(count) {
-      write_file("crib", "applicator,count\nring,{count}\nfork,{forks}\n")
-      command.add(" --crib crib")
-    }
-
-    result = run_command("{command} --fitted fitted")
-    expect result.exit_code <= 1 and result == run_command(command)
+    result = plan(short_reel, cut_list, "--machines 6", crib: crib, fitted: fitted)
+    expect result.exit_code <= 1
+    expect result == plan(short_reel, cut_list, "--machines 6", crib: crib)
   })
 }
-
-const long_reel = "reel,color,gauge,length_mm\nR1,red,1,100000\n"
-const round_times = "--feed-speed 1000 --cut-time 1s --reel-change 10s --applicator-change 1m"
 
 test "a quantity heading that was pasted with an invisible mark is refused" with scenarios {
   heading = each("quantity\u{200e}", "quan\u{ad}tity", "quan\u{200b}tity")
@@ -1241,10 +1257,7 @@ test "a note of two lines is read, even if the second has nearly a row's commas"
     """
 
   with_tool(() => {
-    write_file("reels", long_reel)
-    write_file("orders", cut_list)
-    expect run_command("reels orders --machines 1 --lead-in 100 {round_times}")
-      == CommandResult { stdout }
+    expect plan(long_reel, cut_list, "--machines 1 {round_times}") == CommandResult { stdout }
   })
 }
 
@@ -1270,7 +1283,7 @@ test "every option is refused if it's given twice, even with the same value" wit
   )
 
   with_tool(() => {
-    write_file("crib", "applicator,count\nA,2\nB,1\nC,1\n")
+    write_file("crib", "{crib_header}A,2\nB,1\nC,1\n")
     write_file("fitted", fitted_header)
     expect run_command("reels orders {option} {value}").exit_code == 0
     expect run_command("{option}{each(" ", "=")}{value} reels orders {option} {value}")
@@ -1279,7 +1292,11 @@ test "every option is refused if it's given twice, even with the same value" wit
 }
 
 test "blank rows are skipped in all four files, above the header too" with scenarios {
+  rack = ",,,\n{long_reel} \n"
   rows = ",,\ndoor,red,1,1000,ring,spade,2\n , , , , , , \n,,,,,,,,,\n"
+  cut_list = ",,,,,,\n\n{order_header.trim()},quantity\n{rows}"
+  crib = ",\n{crib_header}ring,1\n\t\nspade,1\n"
+  fitted = " \n{fitted_header},\n1,ring,none\n"
   stdout = """
     Machine 1
       0:00:00.000  take batch 1: 2 wires of red 1, applicators ring / spade
@@ -1306,12 +1323,7 @@ test "blank rows are skipped in all four files, above the header too" with scena
     """
 
   with_tool(() => {
-    write_file("reels", ",,,\n{long_reel} \n")
-    write_file("orders", ",,,,,,\n\n{order_header.trim()},quantity\n{rows}")
-    write_file("crib", ",\napplicator,count\nring,1\n\t\nspade,1\n")
-    write_file("fitted", " \n{fitted_header},\n1,ring,none\n")
-    files = "reels orders --crib crib --fitted fitted"
-    expect run_command("{files} --machines 1 --lead-in 100 {round_times}")
+    expect plan(rack, cut_list, "--machines 1 {round_times}", crib: crib, fitted: fitted)
       == CommandResult { stdout }
   })
 }
@@ -1329,7 +1341,7 @@ test "a message's line counts the blank rows above it" with scenarios {
 test "a machine with a number of 20 digits is named" with scenarios {
   fitted = "{fitted_header}99999999999999999999,ring,spade\n"
   with_tool(() => {
-    expect plan_with_fitted(orders, fitted, machines: 3)
+    expect plan(thin_reels, two_wires, "--machines 3 {round_times}", fitted: fitted)
       == refusal("fitted: there's no machine 99999999999999999999, as --machines is 3")
   })
 }
