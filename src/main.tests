@@ -1,6 +1,6 @@
 // These tests run the real main on a simulated machine.
 import server/scenarios { CommandResult, run_command, start_command, write_file }
-import shop/samples { SampleWire }
+import shop/samples { Few, SampleWire }
 
 const reel_header = "reel,color,gauge,length_mm\n"
 const order_header = "order,color,gauge,length_mm,left_applicator,right_applicator\n"
@@ -217,7 +217,6 @@ test "a row counts as many wires as its quantity" with scenarios {
 }
 
 type Order = door | dash
-type Few = Int where 0 <= it <= 4
 data SampleRow { order: Order, wire: SampleWire, quantity: Few }
 
 test "a file with quantities gives just what it would with its rows written out" (

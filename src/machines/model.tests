@@ -6,13 +6,11 @@ import shop/crib { Count, Crib }
 import shop/fitted { Fitted }
 import shop/reels { Reel }
 import shop/samples {
-  SamplePresses, SampleReel, SampleWire, crib_of, fitted_of, presses_with, reels_of, wires_of,
+  Few, SamplePresses, SampleReel, SampleWire, crib_of, fitted_of, presses_with, reels_of, wires_of,
 }
 import shop/wires { Name, Stock, Tooling, Wire }
 import ./settings { Settings }
 import ./shift { run_shift }
-
-type Few = Int where 0 <= it <= 3
 
 // A cut: when it began, the reel's name and the wire's number.
 type Cut = (i128, Name, Int)
@@ -234,7 +232,7 @@ test "a shift makes the model's cuts, from the same reels and at the same times"
   is_one_stock: Bool,
   rings: Few,
   forks: Few,
-  press_samples: [SamplePresses; 4],
+  press_samples: [SamplePresses; 5],
 ) {
   // With one color and gauge, all the machines compete for the same reels.
   reels = reels_of(reel_samples.map(reel => {

@@ -1,12 +1,10 @@
 import sim
 import batching/batches { make_batches }
 import shop/samples {
-  SamplePresses, SampleReel, SampleWire, crib_of, fitted_of, presses_with, reels_of, wires_of,
+  Few, SamplePresses, SampleReel, SampleWire, crib_of, fitted_of, presses_with, reels_of, wires_of,
 }
 import shop/timeline { Action, Milliseconds }
 import shop/wires { Name, Wire }
-
-type Few = Int where 0 <= it <= 3
 
 // The times are short and close together, so that machines often tie.
 data SampleSettings { more_machines: Few, lead_in: Few, cut_ms: Few, change_ms: Few }
@@ -151,7 +149,7 @@ test "the same holds when the machines start with applicators on" (
   reel_samples: List<SampleReel>,
   wire_samples: List<SampleWire>,
   sample: SampleSettings,
-  press_samples: [SamplePresses; 4],
+  press_samples: [SamplePresses; 5],
   spares: [Few; 2],
 ) {
   (reels, wires, settings) = (reels_of(reel_samples), wires_of(wire_samples), sample.settings())

@@ -7,6 +7,7 @@ import ./fitted { Fitted }
 import ./reels { Reel }
 import ./wires { Stock, Tooling, Wire }
 
+pub type Few = Int where 0 <= it <= 4
 pub type Color = red | blue
 pub type Gauge = thin | thick
 
