@@ -2,7 +2,8 @@
 import server/scenarios { CommandResult }
 import shop/samples { Few, SampleWire }
 import ../main {
-  crib_header, fitted_header, order_header, plan, round_times, short_reel, thin_reels, with_tool,
+  crib_header, fitted_header, order_header, plan, reel_header, round_times, short_reel, thin_reels,
+  with_tool,
 }
 
 test "applicators that are already on take no time, and aren't shown" with scenarios {
@@ -324,5 +325,52 @@ test "a machine that gets no batch still returns what it started with, if a batc
   with_tool(() => {
     result = plan(thin_reels, cut_list, "--machines 9 {round_times}", crib: crib, fitted: fitted)
     expect result.exit_code == 0 and result.stdout.starts_with(timelines)
+  })
+}
+
+test "a machine that only returns an applicator gets a heading among the idle ones" with scenarios {
+  rack = "{reel_header}R1,red,1,9000\n"
+  cut_list = "{order_header}door,red,1,900,ring,spade\n"
+  crib = "{crib_header}ring,1\nspade,1\n"
+  fitted = "{fitted_header}+04.00,spade,none\n"
+  stdout = """
+    Machine 1
+      0:00:00.000  take batch 1: 1 wire of red 1, applicators ring / spade
+      0:00:00.000  pull reel R1
+      0:00:10.000  fit left applicator ring
+      0:01:10.000  fit right applicator spade
+      0:02:10.000  feed a lead-in of 100 mm from R1
+      0:02:10.100  cut door #1, 900 mm from R1
+      0:02:12.000  finish
+
+    Machines 2 to 3
+      idle
+
+    Machine 4
+      0:00:00.000  return left applicator spade
+      0:00:00.000  finish
+
+    Machines 5 to 6
+      idle
+
+    Applicator changes
+             time  machine  end    from  to
+      0:00:10.000        1  left   -     ring
+      0:01:10.000        1  right  -     spade
+
+    Reels (mm)
+      reel  color  gauge  start  cuts  lead-ins  leftover
+      R1    red    1       9000   900       100      8000
+
+    Not supplied
+      none
+
+    Cut 1 of 1 wire in 1 batch, in 0:02:12.000.
+
+    """
+
+  with_tool(() => {
+    expect plan(rack, cut_list, "--machines 6 {round_times}", crib: crib, fitted: fitted)
+      == CommandResult { stdout }
   })
 }

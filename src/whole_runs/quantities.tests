@@ -95,6 +95,14 @@ test "a quantity that can't be used refuses the run, and the message says so" wi
   })
 }
 
+test "a quantity of 20 digits is refused as not a whole number" with scenarios {
+  cut_list = "{order_header.trim()},quantity\ndoor,red,1,900,ring,spade,99999999999999999999\n"
+  with_tool(() => {
+    expect plan(long_reel, cut_list)
+      == refusal("orders: quantity: must be a whole number, on line 2")
+  })
+}
+
 test "a quantity heading that was pasted with an invisible mark is refused" with scenarios {
   heading = each("quantity\u{200e}", "quan\u{ad}tity", "quan\u{200b}tity")
   cut_list = "{order_header.trim()},{heading}\ndoor,red,1,1000,ring,spade,50\n"

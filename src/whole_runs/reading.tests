@@ -124,6 +124,14 @@ test "a message's line counts the blank rows above it" with scenarios {
   })
 }
 
+test "a repeated column is refused on the header's line, below any blank rows" with scenarios {
+  cut_list = ",,\n\n{order_header.trim()}, color\ndoor,red,1,900,ring,spade,blue\n"
+  with_tool(() => {
+    expect plan(long_reel, cut_list)
+      == refusal("orders: color: two columns have this name, on line 3")
+  })
+}
+
 test "an order between two ditto marks refuses the run" with scenarios {
   cut_list = """
     order,color,gauge,length_mm,left_applicator,right_applicator,note
@@ -136,6 +144,20 @@ test "an order between two ditto marks refuses the run" with scenarios {
   with_tool(() => {
     expect plan(long_reel, cut_list)
       == refusal("orders: quotes join lines that look like separate rows, starting on line 3")
+  })
+}
+
+test "a bad row is named ahead of a later quote that isn't closed" with scenarios {
+  cut_list = """
+    order,color,gauge,length_mm,left_applicator,right_applicator,note
+    door,red,1,900,ring,spade,rush
+    dash,red,1,0,ring,spade,
+    door,red,1,900,ring,spade,"open
+
+    """
+
+  with_tool(() => {
+    expect plan(long_reel, cut_list) == refusal("orders: length_mm: must be at least 1, on line 3")
   })
 }
 
@@ -225,5 +247,16 @@ test "a run is refused if more of an applicator are fitted than the crib lists" 
   with_tool(() => {
     expect plan(thin_reels, cut_list, round_times, crib: crib, fitted: fitted)
       == refusal("fitted: applicator ring is on 2 presses, but the crib lists 1")
+  })
+}
+
+test "an applicator that's fitted too often refuses the run, even if no order needs it"
+    with scenarios {
+  cut_list = "{order_header}door,red,1,900,ring,spade\n"
+  crib = "{crib_header}ring,1\nspade,1\nflag,1\n"
+  fitted = "{fitted_header}1,flag,none\n3,none,flag\n"
+  with_tool(() => {
+    expect plan(long_reel, cut_list, crib: crib, fitted: fitted)
+      == refusal("fitted: applicator flag is on 2 presses, but the crib lists 1")
   })
 }
