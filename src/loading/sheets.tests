@@ -3,16 +3,33 @@ import shop/presses { Presses }
 
 const reel_header = "reel,color,gauge,length_mm\n"
 const wire_header = "order,color,gauge,length_mm,left_applicator,right_applicator\n"
+const crib_header = "applicator,count\n"
+const fitted_header = "machine,left_applicator,right_applicator\n"
 
-fn wire_problem(text: Str) -> Text {
-  _ = read_wires(text) catch e { return e.message }
-  "accepted"
+// In `row`, # stands for the row's number.
+table File | header: Str   | row: Str {
+  reels    | reel_header   | "R#,red,1,5"
+  orders   | wire_header   | "H#,red,1,5,A,B"
+  crib     | crib_header   | "A#,1"
+  fitted   | fitted_header | "#,A,B"
 }
 
-fn reel_problem(text: Str) -> Text {
-  _ = read_reels(text) catch e { return e.message }
-  "accepted"
+// Returns how many rows were read, or else why the file was refused. Only a fitted file is held
+// against the machines and the crib.
+fn File.read(self, text: Str, machines: Int = 1000, crib: Crib? = none) -> Text {
+  rows = match self {
+    :reels => read_reels(text).size
+    :orders => read_wires(text).size
+    :crib => read_crib(text).counts.size
+    :fitted => read_fitted(text, machines, crib).presses.size
+  } catch e {
+    return e.message
+  }
+
+  "read {rows}"
 }
+
+fn File.columns(self) -> List<Text> { @header.trim().split(',').map(column => "{column}") }
 
 test "columns are found by name, and spaces around a cell are dropped" {
   reels =
@@ -123,24 +140,25 @@ test "a quantity is a whole number from 0 up, and is never filled in" {
     ("1000001", "can't be more than 1,000,000"),
   )
 
-  expect wire_problem(with_quantities("quantity", ["1", cell])) == "quantity: {problem}, on line 3"
+  expect File.orders.read(with_quantities("quantity", ["1", cell]))
+    == "quantity: {problem}, on line 3"
 }
 
 test "a row of 0 orders nothing but has to be good, and a row of empty cells is still skipped" {
   expect read_wires(with_quantities("quantity", ["0"]) + ",,,,,,\n").is_empty()
-  expect wire_problem("quantity,{wire_header}0,H1,red,0.5,0,A,B")
+  expect File.orders.read("quantity,{wire_header}0,H1,red,0.5,0,A,B")
     == "length_mm: must be at least 1, on line 2"
-  expect wire_problem("quantity,{wire_header}0,,,,,,") == "order: can't be blank, on line 2"
+  expect File.orders.read("quantity,{wire_header}0,,,,,,") == "order: can't be blank, on line 2"
 }
 
 // test/large.sh orders exactly as many as are allowed.
 test "quantities can't add up to more than a million" {
-  expect wire_problem(with_quantities("quantity", ["1000000", "0", "1"]))
+  expect File.orders.read(with_quantities("quantity", ["1000000", "0", "1"]))
     == "quantity: the rows add up to more than 1,000,000 wires"
 }
 
 test "the quantity column can't be there twice" {
-  expect wire_problem(with_quantities("quantity, quantity", ["2,2"]))
+  expect File.orders.read(with_quantities("quantity, quantity", ["2,2"]))
     == "quantity: two columns have this name, on line 1"
 }
 
@@ -156,16 +174,16 @@ test "a heading that reads quantity or qty is never passed over" (
 
   if heading == "quantity" { return }
   problem = "quantity: retype the heading {heading} as just quantity, on line 1"
-  expect wire_problem(with_quantities(heading, ["2"])) == problem
-  expect wire_problem(with_quantities(" {heading} ", [])) == problem
-  expect wire_problem(with_quantities("quantity,{heading}", ["2,2"])) == problem
+  expect File.orders.read(with_quantities(heading, ["2"])) == problem
+  expect File.orders.read(with_quantities(" {heading} ", [])) == problem
+  expect File.orders.read(with_quantities("quantity,{heading}", ["2,2"])) == problem
 }
 
 test "no kind of space hides a quantity heading" {
   for space in spaces() + ['\n', '\r'] {
     if space is ' ' | '\t' { continue }
     for heading in ["\"{space}Qty\"", "\"quantity{space}\""] {
-      expect wire_problem(with_quantities(heading, ["2"]))
+      expect File.orders.read(with_quantities(heading, ["2"]))
         .starts_with("quantity: retype the heading")
     }
   }
@@ -187,7 +205,7 @@ test "no invisible character hides a quantity heading, wherever it is" {
       var headings: List<Text> = ["{mark} {mark}{word}{mark}\u{a0}{mark}"]
       for at in 0..=word.size { headings.push("{word[..at]}{mark}{word[at..]}") }
       for heading in headings {
-        expect wire_problem("{wire_header.trim()},{heading}\nH1,red,0.5,90,A,B,2")
+        expect File.orders.read("{wire_header.trim()},{heading}\nH1,red,0.5,90,A,B,2")
           == "quantity: retype the heading {word} as just quantity, on line 1"
       }
     }
@@ -229,14 +247,13 @@ test "other columns never change what's read" (before: List<Extra>, after: List<
 }
 
 test "a column that's used can't be there twice, since either could be meant" {
-  space = each("", " ", "\t")
-  column = each("order", "color", "gauge", "length_mm", "left_applicator", "right_applicator")
-  expect wire_problem("{space}{column},{wire_header}7,H1,red,0.5,90,A,B")
-    == "{column}: two columns have this name, on line 1"
-
-  label = each("reel", "color", "gauge", "length_mm")
-  expect reel_problem("\n{reel_header.trim()},{label}{space}\n")
-    == "{label}: two columns have this name, on line 2"
+  (file, space) = (each(File.all), each("", " ", "\t"))
+  rows = each("", "7,{file.row.replace("#", "1")}")
+  for column in file.columns() {
+    problem = "{column}: two columns have this name"
+    expect file.read("{space}{column},{file.header}{rows}") == "{problem}, on line 1"
+    expect file.read("\n{file.header.trim()},{column}{space}\n{rows}") == "{problem}, on line 2"
+  }
 }
 
 test "an ignored cell may be of any size" {
@@ -249,69 +266,53 @@ test "a header alone is an empty list" {
 
 test "a wire's length is a whole number from 1 up" {
   row = "{wire_header}H1,red,0.5,"
-  expect wire_problem("{row}{each(0, -5)},A,B") == "length_mm: must be at least 1, on line 2"
+  expect File.orders.read("{row}{each(0, -5)},A,B") == "length_mm: must be at least 1, on line 2"
 
   length = each("1.5", "1.000", "\"1,000\"", "9223372036854775808")
-  expect wire_problem("{row}{length},A,B") == "length_mm: must be a whole number, on line 2"
+  expect File.orders.read("{row}{length},A,B") == "length_mm: must be a whole number, on line 2"
 }
 
 test "a name can't be blank, or break the report's lines" {
-  expect wire_problem("{wire_header}H1, ,0.5,5,A,B") == "color: can't be blank, on line 2"
-  expect wire_problem("{wire_header}H1,\"a\nb\",0.5,5,A,B")
+  expect File.orders.read("{wire_header}H1, ,0.5,5,A,B") == "color: can't be blank, on line 2"
+  expect File.orders.read("{wire_header}H1,\"a\nb\",0.5,5,A,B")
     == "color: can't have control characters, on line 2"
 }
 
 test "a missing column or cell is refused" {
-  expect wire_problem("") == "order: there's no column with this name, on line 1"
-  expect wire_problem("{wire_header}H1,red,0.5,5,A")
+  expect File.orders.read("") == "order: there's no column with this name, on line 1"
+  expect File.orders.read("{wire_header}H1,red,0.5,5,A")
     == "a row has a different number of cells than the header, on line 2"
 }
 
-fn without_column(header: Str, column: Str) -> Text {
-  header.trim().split(',').filter(name => name != column).join(",")
-}
-
-test "every column of the orders is required" {
-  column = each("order", "color", "gauge", "length_mm", "left_applicator", "right_applicator")
-  expect wire_problem("{without_column(wire_header, column)}\n1,1,1,1,1")
-    == "{column}: there's no column with this name, on line 1"
-  expect wire_problem("{wire_header.replace(column, "other")}H1,red,0.5,5,A,B")
-    == "{column}: there's no column with this name (no field matches 'other'), on line 1"
-}
-
-test "every column of the reels is required" {
-  column = each("reel", "color", "gauge", "length_mm")
-  expect reel_problem("{without_column(reel_header, column)}\n1,1,1")
-    == "{column}: there's no column with this name, on line 1"
-  expect reel_problem("{reel_header.replace(column, "other")}R1,red,0.5,5")
-    == "{column}: there's no column with this name (no field matches 'other'), on line 1"
-}
-
-// A file of one row, in which that column's cell is empty and the others are 1.
-fn with_empty_cell(header: Str, column: Str) -> Text {
-  cells = header.trim().split(',').map(name => if name == column { "" } else { "1" })
-  "{header}{cells.join(",")}"
+test "every column of every file is required" {
+  file = each(File.all)
+  for column in file.columns() {
+    others = file.columns().filter(name => name != column)
+    problem = "{column}: there's no column with this name"
+    expect file.read("{others.join(",")}\n{others.map(_ => "1").join(",")}")
+      == "{problem}, on line 1"
+    expect file.read(file.header.replace(column, "other") + file.row.replace("#", "1"))
+      == "{problem} (no field matches 'other'), on line 1"
+  }
 }
 
 test "an empty cell is refused, and never filled in" {
-  name = each("order", "color", "gauge", "left_applicator", "right_applicator")
-  expect wire_problem(with_empty_cell(wire_header, name)) == "{name}: can't be blank, on line 2"
-
-  label = each("reel", "color", "gauge")
-  expect reel_problem(with_empty_cell(reel_header, label)) == "{label}: can't be blank, on line 2"
-
-  no_length = "length_mm: is empty, but must be a whole number, on line 2"
-  expect wire_problem(with_empty_cell(wire_header, "length_mm")) == no_length
-  expect reel_problem(with_empty_cell(reel_header, "length_mm")) == no_length
+  file = each(File.all)
+  for column in file.columns() {
+    cells = file.columns().map(name => if name == column { "" } else { "1" })
+    is_number = column is "length_mm" | "count" | "machine"
+    problem = if is_number { "is empty, but must be a whole number" } else { "can't be blank" }
+    expect file.read(file.header + cells.join(",")) == "{column}: {problem}, on line 2"
+  }
 }
 
 test "a reel can't be negative, or be listed twice" {
-  expect reel_problem("{reel_header}R1,red,1,-1") == "length_mm: can't be negative, on line 2"
-  expect reel_problem("{reel_header}R1,red,1,5\nR1,blue,1,5") == "reel R1 is listed twice"
+  expect File.reels.read("{reel_header}R1,red,1,-1") == "length_mm: can't be negative, on line 2"
+  expect File.reels.read("{reel_header}R1,red,1,5\nR1,blue,1,5") == "reel R1 is listed twice"
 }
 
 test "a no-break space doesn't hide a reel that's listed twice" {
-  expect reel_problem("{reel_header}R1,red,1,5\nR1\u{a0},red,1,5") == "reel R1 is listed twice"
+  expect File.reels.read("{reel_header}R1,red,1,5\nR1\u{a0},red,1,5") == "reel R1 is listed twice"
 }
 
 // Every character that counts as blank and may be in a name.
@@ -349,13 +350,6 @@ test "a damaged file is read or refused, and never panics" (position: u16, new_b
   expect wires.size <= 2
 }
 
-const crib_header = "applicator,count\n"
-
-fn crib_problem(text: Str) -> Text {
-  _ = read_crib(text) catch e { return e.message }
-  "accepted"
-}
-
 test "a crib is read as the reels are, and has none of what it doesn't list" {
   crib =
     read_crib("count,applicator,Qty,Qty\r\n2.0, ring\u{a0},A,\r\n\r\n,,,\r\n0,tab,C,\r\n1,None,,")
@@ -373,30 +367,15 @@ test "a count is a whole number from 0 up, and is never filled in" {
     ("9223372036854775808", "must be a whole number"),
   )
 
-  expect crib_problem("{crib_header}pin,1\nring,{cell}") == "count: {problem}, on line 3"
-}
-
-test "a crib needs each of its columns once, and a name in every row" {
-  column = each("applicator", "count")
-  expect crib_problem("{without_column(crib_header, column)}\n1")
-    == "{column}: there's no column with this name, on line 1"
-  expect crib_problem("{column},{crib_header}") == "{column}: two columns have this name, on line 1"
-  expect crib_problem("{crib_header},1") == "applicator: can't be blank, on line 2"
+  expect File.crib.read("{crib_header}pin,1\nring,{cell}") == "count: {problem}, on line 3"
 }
 
 test "a crib can't list none, or an applicator twice, whatever the spaces and counts" {
   (space, count) = (each("", " ", "\u{a0}"), each(0, 2))
-  expect crib_problem("{crib_header}ring,1\nnone{space},{count}")
+  expect File.crib.read("{crib_header}ring,1\nnone{space},{count}")
     == "applicator none means a bare end, and can't be listed"
-  expect crib_problem("{crib_header}spade,{count}\nring,1\nspade{space},{count}")
+  expect File.crib.read("{crib_header}spade,{count}\nring,1\nspade{space},{count}")
     == "applicator spade is listed twice"
-}
-
-const fitted_header = "machine,left_applicator,right_applicator\n"
-
-fn fitted_problem(text: Str, crib: Crib? = none) -> Text {
-  _ = read_fitted(text, machines: 20, crib: crib) catch e { return e.message }
-  "accepted"
 }
 
 test "what's fitted is read as the reels are, and none or no row means an empty press" {
@@ -409,14 +388,6 @@ test "what's fitted is read as the reels are, and none or no row means an empty 
   expect read_fitted(fitted_header, machines: 1).presses.is_empty()
 }
 
-test "a fitted file needs each of its columns once" {
-  column = each("machine", "left_applicator", "right_applicator")
-  expect fitted_problem("{without_column(fitted_header, column)}\n1,1")
-    == "{column}: there's no column with this name, on line 1"
-  expect fitted_problem("{column},{fitted_header}")
-    == "{column}: two columns have this name, on line 1"
-}
-
 test "a fitted row needs a whole number and two names" {
   (row, problem) = each(
     (",ring,pin", "machine: is empty, but must be a whole number"),
@@ -427,15 +398,15 @@ test "a fitted row needs a whole number and two names" {
     ("1,ring,\u{a0}", "right_applicator: can't be blank"),
   )
 
-  expect fitted_problem("{fitted_header}2,pin,pin\n{row}") == "{problem}, on line 3"
+  expect File.fitted.read("{fitted_header}2,pin,pin\n{row}") == "{problem}, on line 3"
 }
 
 test "a machine can't be listed twice or be one that the shop lacks, even with empty presses" {
   (presses, missing) = (each("ring,pin", "none,none"), each(-1, 0, 21))
-  expect fitted_problem("{fitted_header}1,{presses}\n20,{presses}") == "accepted"
-  expect fitted_problem("{fitted_header}17,{presses}\n2,pin,pin\n17.0,{presses}")
+  expect File.fitted.read("{fitted_header}1,{presses}\n20,{presses}", machines: 20) == "read 2"
+  expect File.fitted.read("{fitted_header}17,{presses}\n2,pin,pin\n17.0,{presses}")
     == "machine 17 is listed twice"
-  expect fitted_problem("{fitted_header}{missing},{presses}")
+  expect File.fitted.read("{fitted_header}{missing},{presses}", machines: 20)
     == "there's no machine {missing}, as --machines is 20"
 }
 
@@ -445,7 +416,7 @@ test "a machine that the shop lacks is named, however long its number is" (digit
   number = "21{digits.map(digit => "{digit}").join("")}{"0".repeat(each(0, 17, 40, 6000))}"
   (written, shown) = each((number, number), ("-{number}", "-{number}"), (" +00{number}.0 ", number))
 
-  expect fitted_problem("{fitted_header}1,ring,pin\n{written},ring,pin")
+  expect File.fitted.read("{fitted_header}1,ring,pin\n{written},ring,pin", machines: 20)
     == "there's no machine {shown}, as --machines is 20"
 }
 
@@ -455,15 +426,11 @@ test "a machine is written just as a length may be" {
       for fraction in ["", ".", ".0", ".00", ".000", ".0000", ".5", ".05", ".0.0", " .0"] {
         cell = "{sign}{whole}{fraction}"
         as_length = "{reel_header}R1,red,1,{cell}"
-        problem = reel_problem(as_length)
-        expect fitted_problem("{fitted_header}{cell},ring,pin")
-          == if problem == "accepted" {
+        problem = File.reels.read(as_length)
+        expect File.fitted.read("{fitted_header}{cell},ring,pin", machines: 20)
+          == if problem == "read 1" {
             number = read_reels(as_length)[0].start
-            if number == 7 {
-              "accepted"
-            } else {
-              "there's no machine {number}, as --machines is 20"
-            }
+            if number == 7 { "read 1" } else { "there's no machine {number}, as --machines is 20" }
           } else if problem.contains("negative") {
             "there's no machine -{whole.trim_prefix("00")}, as --machines is 20"
           } else {
@@ -476,34 +443,12 @@ test "a machine is written just as a length may be" {
 
 test "with a crib, no more of an applicator can be fitted than it lists" {
   crib = read_crib("{crib_header}ring,2\ntab,0")
-  expect fitted_problem("{fitted_header}1,ring,none\n9,none,ring", crib) == "accepted"
-  expect fitted_problem("{fitted_header}1,ring,ring\n9,none,ring", crib)
+  expect File.fitted.read("{fitted_header}1,ring,none\n9,none,ring", crib: crib) == "read 2"
+  expect File.fitted.read("{fitted_header}1,ring,ring\n9,none,ring", crib: crib)
     == "applicator ring is on 3 presses, but the crib lists 2"
   unowned = each("tab", "pin")
-  expect fitted_problem("{fitted_header}1,ring,{unowned}", crib)
+  expect File.fitted.read("{fitted_header}1,ring,{unowned}", crib: crib)
     == "applicator {unowned} is on 1 press, but the crib lists 0"
-}
-
-// In `row`, # stands for the row's number.
-table File | header: Str   | row: Str {
-  reels    | reel_header   | "R#,red,1,5"
-  orders   | wire_header   | "H#,red,1,5,A,B"
-  crib     | crib_header   | "A#,1"
-  fitted   | fitted_header | "#,A,B"
-}
-
-// Returns how many rows were read, or else why the file was refused.
-fn File.read(self, text: Str) -> Text {
-  rows = match self {
-    :reels => read_reels(text).size
-    :orders => read_wires(text).size
-    :crib => read_crib(text).counts.size
-    :fitted => read_fitted(text, machines: 1000).presses.size
-  } catch e {
-    return e.message
-  }
-
-  "read {rows}"
 }
 
 // Returns the header, as number 0, or a row, with a note in a column that's counted from 0.
@@ -540,13 +485,13 @@ test "a row that was typed with all its cells is read, or else the file is refus
 }
 
 test "a comma inside a heading doesn't separate two headings" {
-  expect crib_problem("applicator,count,\"a, b, c\"\nring,1,\"\npin,1,\"")
+  expect File.crib.read("applicator,count,\"a, b, c\"\nring,1,\"\npin,1,\"")
     == "quotes join lines that look like separate rows, starting on line 2"
 }
 
 test "a row that isn't CSV is refused, but doesn't hide a mistake above it" {
-  expect crib_problem("{crib_header}ring,1\npin,\"1") == "a quote isn't closed, on line 3"
-  expect crib_problem("{crib_header}ring,-1\npin,\"1") == "count: can't be negative, on line 2"
+  expect File.crib.read("{crib_header}ring,1\npin,\"1") == "a quote isn't closed, on line 3"
+  expect File.crib.read("{crib_header}ring,-1\npin,\"1") == "count: can't be negative, on line 2"
 }
 
 type Commas = Int where 0 <= it <= 7
