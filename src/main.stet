@@ -5,7 +5,8 @@ import cli
 import io
 import system
 import batching/batches { make_batches }
-import loading/sheets { InvalidSheet, read_crib, read_fitted, read_reels, read_wires }
+import loading/csv_file { InvalidSheet }
+import loading/sheets { read_crib, read_fitted, read_reels, read_wires }
 import machines/settings { Positive, Settings, WorkTime }
 import machines/shift { run_shift }
 import reporting/report { report }

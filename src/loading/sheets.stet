@@ -1,20 +1,16 @@
-// Reads the planner's CSV files.
+// What the planner's four files mean: the reels, the orders, the crib and what's fitted.
 pub module
 
 import csv
-import unicode
 import shop/crib { Count, Crib }
 import shop/fitted { Fitted }
 import shop/reels { Reel }
 import shop/wires {
-  Label, Millimeters, Name, Stock, Tooling, Wire, WireLength, bare_end, is_blank, to_gauge, to_name,
+  Label, Millimeters, Name, Stock, Tooling, Wire, WireLength, bare_end, to_gauge, to_name,
 }
+import ./csv_file { CsvFile, Header, InvalidSheet, column_name, visible_word }
 
-// The message says where the mistake is, and what it is.
-pub data InvalidSheet { message: Text }
-
-const max_wires = 1_000_000            // Only a file that has quantities is held to this.
-const cell_padding = ascii_set(" \t")  // This is what `trim_cells` drops.
+const max_wires = 1_000_000  // Only a file that has quantities is held to this.
 
 type Quantity = Int
   where it >= 0, "can't be negative", it <= max_wires, "can't be more than 1,000,000"
@@ -46,7 +42,7 @@ FittedRow is csv.Csv
 
 pub fn read_reels(text: Str) -> List<Reel> fails InvalidSheet {
   var names = Set<Name>(), reels = List<Reel>()
-  for row in read_rows<ReelRow>(text) {
+  for row in CsvFile(text).decode<ReelRow>() {
     name = to_name(row.reel)
     if not names.add(name) { fail InvalidSheet { message: "reel {name} is listed twice" } }
     stock = Stock { color: to_name(row.color), gauge: to_gauge(row.gauge) }
@@ -58,7 +54,7 @@ pub fn read_reels(text: Str) -> List<Reel> fails InvalidSheet {
 
 pub fn read_crib(text: Str) -> Crib fails InvalidSheet {
   var counts = Map<Name, Count>()
-  for row in read_rows<CribRow>(text) {
+  for row in CsvFile(text).decode<CribRow>() {
     name = to_name(row.applicator)
     if name == bare_end {
       fail InvalidSheet { message: "applicator {name} means a bare end, and can't be listed" }
@@ -85,7 +81,7 @@ pub fn read_fitted(text: Str, machines: Int, crib: Crib? = none) -> Fitted fails
   }
 
   var fitted = Fitted()
-  for row in read_rows<FittedRow>(text) {
+  for row in CsvFile(text).decode<FittedRow>() {
     machine = find_machine(row.machine, machines)
     if fitted.presses.has(machine) {
       fail InvalidSheet { message: "machine {machine} is listed twice" }
@@ -130,11 +126,12 @@ fn whole_number(cell: Str) -> Text? {
 pub fn read_wires(text: Str) -> List<Wire> fails InvalidSheet {
   claim if succeeds and has_quantity_column returned true { result.size <= 1_000_000 }
 
-  if not has_quantity_column(text) {
-    return wires_for(read_rows<WireRow>(text, allow_missing: ["quantity"]))
+  file = CsvFile(text)
+  if not has_quantity_column(file.header) {
+    return wires_for(file.decode<WireRow>(allow_missing: ["quantity"]))
   }
 
-  rows = read_rows<WireRow>(text)
+  rows = file.decode<WireRow>()
   if rows.sum(row => i128(row.quantity)) > max_wires {
     fail InvalidSheet {
       message: "quantity: the rows add up to more than {max_wires.with_commas()} wires",
@@ -164,12 +161,11 @@ fn wires_for(rows: [WireRow]) -> List<Wire> {
 }
 
 // Refuses a heading such as Qty, since ignoring its column would lose wires.
-fn has_quantity_column(text: Str) -> Bool {
-  header = read_header(text)
+fn has_quantity_column(header: Header) -> Bool {
   var is_found = false
-  for heading in header.row {
+  for heading in header.headings {
     word = visible_word(heading)
-    if heading.trim_chars(cell_padding) == "quantity" {
+    if column_name(heading) == "quantity" {
       is_found = true
     } else if word.equals_no_case_ascii("quantity") or word.equals_no_case_ascii("qty") {
       fail InvalidSheet {
@@ -179,84 +175,4 @@ fn has_quantity_column(text: Str) -> Bool {
   }
 
   is_found
-}
-
-// A heading as it reads on the screen, without the spaces around it.
-fn visible_word(heading: Str) -> Text {
-  var visible = ""
-  for char in heading.chars {
-    if not unicode.is_default_ignorable(char) { visible.push_char(char) }
-  }
-
-  unicode.trim_where(visible, is_blank)
-}
-
-fn read_rows<Row: csv.Csv + Owned>(file: Str, allow_missing: [Str] = []) -> List<Row> {
-  text = clear_blank_rows(file)
-  refuse_repeated_columns(text, csv.column_names<Row>())
-  refuse_joined_rows(text)
-  options = csv.Options {
-    header_rules: csv.HeaderRules { duplicate_names: :first },  // Only ignored ones can repeat.
-    max_row_bytes: text.size,  // The text is in memory already, so a row needs no limit.
-  }
-
-  csv.decode_with<Row>(text, options, records: csv.RecordOptions {
-    allow_missing,
-    trim_cells: true,
-  }) catch e {
-    fail InvalidSheet { message: "{e}" }
-  }
-}
-
-// Turns blank rows into empty lines, which the CSV readers skip but still count in line numbers.
-fn clear_blank_rows(text: Str) -> Text {
-  var lines = text.split('\n').list(), rows = csv.reader(text, ',')
-  while next_valid_row(edit rows) {
-    if not is_blank_row(rows.row) { continue }
-    last_line = rows.line + rows.row.sum(cell => cell.count("\n"))
-    for line in rows.line..=last_line { lines[line - 1] = "" }
-  }
-
-  lines.join("\n")
-}
-
-fn is_blank_row(cells: [Text]) -> Bool { cells.all(cell => cell.is_blank()) }
-
-fn refuse_repeated_columns(text: Str, columns: [Text]) {
-  header = read_header(text)
-  for column in columns {
-    if header.row.count(heading => heading.trim() == column) > 1 {
-      fail InvalidSheet { message: "{column}: two columns have this name, on line {header.line}" }
-    }
-  }
-}
-
-// Two stray quotes, such as ditto marks, are valid CSV for one cell that holds the rows between
-// them.
-fn refuse_joined_rows(text: Str) {
-  if not text.has('"') { return }  // This saves most files a pass.
-
-  separators = read_header(text).row.size - 1
-  var rows = csv.reader(text, ',')
-  while next_valid_row(edit rows) {
-    if not rows.row.any(cell => cell.has('\n')) { continue }
-    if rows.row.join(",").lines().count(line => line.count(",") >= separators) >= 2 {
-      fail InvalidSheet {
-        message: "quotes join lines that look like separate rows, starting on line {rows.line}",
-      }
-    }
-  }
-}
-
-// Stops at a row that isn't CSV. Decoding refuses that one, unless it finds a mistake further up.
-fn next_valid_row(edit rows: csv.Reader) -> Bool {
-  rows.next() catch csv.ParseError(_) { false }
-}
-
-fn read_header(text: Str) -> csv.Reader {
-  var header = csv.reader(text, ',')
-  loop {
-    is_found = header.next() catch e { fail InvalidSheet { message: "{e}" } }
-    if not is_found or not is_blank_row(header.row) { return header }
-  }
 }

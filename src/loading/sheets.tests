@@ -256,6 +256,13 @@ test "a column that's used can't be there twice, since either could be meant" {
   }
 }
 
+test "a heading with a line break around it names no column, but can't be beside one that does" {
+  heading = each("\"count\n\"", "\"\rcount\"", "count\u{c}")
+  expect File.crib.read("applicator,{heading}\nring,1")
+    .starts_with("count: there's no column with this name")
+  expect File.crib.read("{heading},{crib_header}") == "count: two columns have this name, on line 1"
+}
+
 test "an ignored cell may be of any size" {
   expect read_reels("note,{reel_header}{"x".repeat(2_000_000)},R1,red,0.5,5").size == 1
 }
