@@ -11,6 +11,7 @@ import shop/wires {
 import ./csv_file { CsvFile, Header, InvalidSheet, column_name, visible_word }
 
 const max_wires = 1_000_000  // Only a file that has quantities is held to this.
+const sign_or_zero = ascii_set("+-0")
 
 type Quantity = Int
   where it >= 0, "can't be negative", it <= max_wires, "can't be more than 1,000,000"
@@ -18,7 +19,7 @@ type Quantity = Int
 // It's kept as text, so that one that's too long for an Int can still be named.
 type MachineNumber = Text
   where not it.is_empty(), "is empty, but must be a whole number",
-    whole_number(it) is not none, "must be a whole number"
+    is_whole_number(it), "must be a whole number"
 
 data ReelRow { reel: Label, color: Label, gauge: Label, length_mm: Millimeters }
 
@@ -102,25 +103,25 @@ pub fn read_fitted(text: Str, machines: Int, crib: Crib? = none) -> Fitted fails
 }
 
 fn find_machine(written: MachineNumber, machines: Int) -> Int {
-  number = whole_number(written) else panic("a machine's number is whole")
+  number = short_form(written)
   if number.to_int() is some(machine) and 1 <= machine <= machines { return machine }
   fail InvalidSheet { message: "there's no machine {number}, as --machines is {machines}" }
 }
 
-// Reads a whole number of any size that's written as a length may be, and returns it as an Int
-// would print. 5.0 is whole, but 5.000 may mean five thousand.
-fn whole_number(cell: Str) -> Text? {
-  is_negative = cell.starts_with("-")
-  (digits, fraction) = cell.trim_prefix(if is_negative { "-" } else { "+" }).cut('.')
-  is_whole = if fraction is some(zeros) {
-    zeros.size is not 0 | 3 and zeros.bytes.all(byte => byte == '0')
-  } else {
-    not digits.is_empty()
-  }
+// It may be of any size, and is written as a length may be. 5.0 is whole, but 5.000 may mean five
+// thousand.
+fn is_whole_number(cell: Str) -> Bool {
+  (digits, fraction) = cell.trim_prefix(if cell.starts_with("-") { "-" } else { "+" }).cut('.')
+  if not digits.bytes.all(byte => byte.is_digit()) { return false }
+  zeros = fraction else return not digits.is_empty()
+  zeros.size is not 0 | 3 and zeros.bytes.all(byte => byte == '0')
+}
 
-  if not is_whole or not digits.bytes.all(byte => byte.is_digit()) { return none }
-  magnitude = digits.trim_start_chars("0")
-  if magnitude.is_empty() { "0" } else if is_negative { "-{magnitude}" } else { "{magnitude}" }
+// Returns the number as an Int would print, so +04.0 is 4.
+fn short_form(number: MachineNumber) -> Text {
+  magnitude = number.cut('.').0.trim_start_chars(sign_or_zero)
+  if magnitude.is_empty() { return "0" }
+  if number.starts_with("-") { "-{magnitude}" } else { "{magnitude}" }
 }
 
 pub fn read_wires(text: Str) -> List<Wire> fails InvalidSheet {
