@@ -1,44 +1,6 @@
 import unicode
 import shop/presses { Presses }
-
-const reel_header = "reel,color,gauge,length_mm\n"
-const wire_header = "order,color,gauge,length_mm,left_applicator,right_applicator\n"
-const crib_header = "applicator,count\n"
-const fitted_header = "machine,left_applicator,right_applicator\n"
-
-// In `row`, # stands for the row's number.
-table File | header: Str   | row: Str {
-  reels    | reel_header   | "R#,red,1,5"
-  orders   | wire_header   | "H#,red,1,5,A,B"
-  crib     | crib_header   | "A#,1"
-  fitted   | fitted_header | "#,A,B"
-}
-
-// Returns how many rows were read, or else why the file was refused. Only a fitted file is held
-// against the machines and the crib.
-fn File.read(self, text: Str, machines: Int = 1000, crib: Crib? = none) -> Text {
-  rows = match self {
-    :reels => read_reels(text).size
-    :orders => read_wires(text).size
-    :crib => read_crib(text).counts.size
-    :fitted => read_fitted(text, machines, crib).presses.size
-  } catch e {
-    return e.message
-  }
-
-  "read {rows}"
-}
-
-fn File.columns(self) -> List<Text> { @header.trim().split(',').map(column => "{column}") }
-
-test "columns are found by name, and spaces around a cell are dropped" {
-  reels =
-    read_reels("length_mm, gauge,bin,color,reel\r\n500, 0.5 ,7,\"red, white\",R1\r\n\r\n0,1,,b,R2")
-  expect reels == [
-    Reel("R1", Stock { color: "red, white", gauge: "0.5" }, 500),
-    Reel("R2", Stock { color: "b", gauge: "1" }, 0),
-  ]
-}
+import ./files { File, crib_header, fitted_header, reel_header, spaces, wire_header }
 
 test "wires are numbered within their order, and equal rows are separate wires" {
   wires = read_wires("{wire_header}H1,red,0.5,90,A,B\nH2,red,0.5,90,A,B\nH1,red,0.5,90,A,B\n")
@@ -107,11 +69,6 @@ test "any other gauge stays as it's written" {
 test "spaces around a gauge don't keep its zeros" {
   expect read_reels("{reel_header}R1,red,\u{a0}1.0\u{a0},5")
     == read_reels("{reel_header}R1,red,1,5")
-}
-
-test "spaces are dropped inside quotes too, and a spreadsheet's byte-order mark is skipped" {
-  expect read_reels("\u{feff}{reel_header}\"R1 \",\" red\",0.5,5")
-    == [Reel("R1", Stock { color: "red", gauge: "0.5" }, 5)]
 }
 
 test "a column named quantity repeats a wire" {
@@ -221,56 +178,6 @@ test "any other spelling of quantity is ignored, and so is every spelling in the
     == read_reels("{reel_header}R1,red,0.5,5")
 }
 
-test "two columns named note are ignored like any others" {
-  expect read_wires("note,note,{wire_header}rush,blue tag,H1,red,0.5,90,A,B").size == 1
-}
-
-table Extra   | heading: Str {
-  note        | "note"
-  spaced_note | " note"
-  empty       | ""
-  space       | " "
-  near_miss   | "Color"
-}
-
-// A file of one row, with the extra columns on either side of its own.
-fn with_extras(header: Str, row: Str, before: [Extra], after: [Extra]) -> Text {
-  headings =
-    before.map(extra => extra.heading) + [header.trim()] + after.map(extra => extra.heading)
-  "{headings.join(",")}\n{"7,".repeat(before.size)}{row}{",7".repeat(after.size)}"
-}
-
-test "other columns never change what's read" (before: List<Extra>, after: List<Extra>) {
-  (reel, wire) = ("R1,red,0.5,5", "H1,red,0.5,90,A,B")
-  expect read_reels(with_extras(reel_header, reel, before, after)) == read_reels(reel_header + reel)
-  expect read_wires(with_extras(wire_header, wire, before, after)) == read_wires(wire_header + wire)
-}
-
-test "a column that's used can't be there twice, since either could be meant" {
-  (file, space) = (each(File.all), each("", " ", "\t"))
-  rows = each("", "7,{file.row.replace("#", "1")}")
-  for column in file.columns() {
-    problem = "{column}: two columns have this name"
-    expect file.read("{space}{column},{file.header}{rows}") == "{problem}, on line 1"
-    expect file.read("\n{file.header.trim()},{column}{space}\n{rows}") == "{problem}, on line 2"
-  }
-}
-
-test "a heading with a line break around it names no column, but can't be beside one that does" {
-  heading = each("\"count\n\"", "\"\rcount\"", "count\u{c}")
-  expect File.crib.read("applicator,{heading}\nring,1")
-    .starts_with("count: there's no column with this name")
-  expect File.crib.read("{heading},{crib_header}") == "count: two columns have this name, on line 1"
-}
-
-test "an ignored cell may be of any size" {
-  expect read_reels("note,{reel_header}{"x".repeat(2_000_000)},R1,red,0.5,5").size == 1
-}
-
-test "a header alone is an empty list" {
-  expect read_wires(wire_header).is_empty() and read_reels(reel_header).is_empty()
-}
-
 test "a wire's length is a whole number from 1 up" {
   row = "{wire_header}H1,red,0.5,"
   expect File.orders.read("{row}{each(0, -5)},A,B") == "length_mm: must be at least 1, on line 2"
@@ -283,24 +190,6 @@ test "a name can't be blank, or break the report's lines" {
   expect File.orders.read("{wire_header}H1, ,0.5,5,A,B") == "color: can't be blank, on line 2"
   expect File.orders.read("{wire_header}H1,\"a\nb\",0.5,5,A,B")
     == "color: can't have control characters, on line 2"
-}
-
-test "a missing column or cell is refused" {
-  expect File.orders.read("") == "order: there's no column with this name, on line 1"
-  expect File.orders.read("{wire_header}H1,red,0.5,5,A")
-    == "a row has a different number of cells than the header, on line 2"
-}
-
-test "every column of every file is required" {
-  file = each(File.all)
-  for column in file.columns() {
-    others = file.columns().filter(name => name != column)
-    problem = "{column}: there's no column with this name"
-    expect file.read("{others.join(",")}\n{others.map(_ => "1").join(",")}")
-      == "{problem}, on line 1"
-    expect file.read(file.header.replace(column, "other") + file.row.replace("#", "1"))
-      == "{problem} (no field matches 'other'), on line 1"
-  }
 }
 
 test "an empty cell is refused, and never filled in" {
@@ -322,12 +211,6 @@ test "a no-break space doesn't hide a reel that's listed twice" {
   expect File.reels.read("{reel_header}R1,red,1,5\nR1\u{a0},red,1,5") == "reel R1 is listed twice"
 }
 
-// Every character that counts as blank and may be in a name.
-fn spaces() -> List<Char> {
-  chars = List.filled_by(0x10000, code => code).filter_map(code => Char.of(u32(code)))
-  chars.filter(char => "{char}".is_blank() and not char.is_unsafe_to_print())
-}
-
 // Both files are read the same whichever of these fills their names' cells.
 fn expect_one_name(a: Str, b: Str) {
   expect read_reels("{reel_header}{a},{a},{a},5") == read_reels("{reel_header}{b},{b},{b},5")
@@ -347,14 +230,6 @@ test "a name is the same however its accents are stored" (text: Text) {
   name = "é{text}ệ".replace("\"", "").replace(",", "")
   if name.chars.any(char => char.is_unsafe_to_print()) { return }
   expect_one_name(unicode.nfd(name), unicode.nfc(name))
-}
-
-test "a damaged file is read or refused, and never panics" (position: u16, new_byte: u8?) {
-  var input = copy "{wire_header}H1,\"red\",0.5,90,A,B\nH1,red,0.5,9,A,B\n".bytes
-  index = Int(position) % input.size
-  if new_byte is some(byte) { input[index] = byte } else { input.truncate(index) }
-  wires = read_wires(input.utf8_lossy()) catch _ { return }
-  expect wires.size <= 2
 }
 
 test "a crib is read as the reels are, and has none of what it doesn't list" {
@@ -456,137 +331,4 @@ test "with a crib, no more of an applicator can be fitted than it lists" {
   unowned = each("tab", "pin")
   expect File.fitted.read("{fitted_header}1,ring,{unowned}", crib: crib)
     == "applicator {unowned} is on 1 press, but the crib lists 0"
-}
-
-// Returns the header, as number 0, or a row, with a note in a column that's counted from 0.
-fn File.with_note(self, number: Int, note: Str, column: Int) -> Text {
-  line = if number == 0 { "{@header.trim()}" } else { @row.replace("#", "{number}") }
-  var cells = line.split(',').map(cell => "{cell}")
-  cells.insert(column % (cells.size + 1), note)
-  cells.join(",")
-}
-
-table Note | typed: Str {
-  empty    | ""
-  word     | "rush"
-  quoted   | `"a, ""b"""`
-  ditto    | `"`
-  opening  | `"a`
-  closing  | `b"`
-}
-
-test "a row that was typed with all its cells is read, or else the file is refused" (
-  heading: Note,
-  notes: List<Note>,
-  column: u8,
-) {
-  (file, ending) = (each(File.all), each("\n", "\r\n"))
-  var text = file.with_note(0, heading.typed, column)
-  for at, note in notes {
-    text.add(ending + file.with_note(at + 1, note.typed, column))
-  }
-
-  has_stray_quote = (notes + [heading]).any(note => note is :ditto | :opening | :closing)
-  result = file.read(text)
-  expect result == "read {notes.size}" or (has_stray_quote and not result.starts_with("read "))
-}
-
-test "a comma inside a heading doesn't separate two headings" {
-  expect File.crib.read("applicator,count,\"a, b, c\"\nring,1,\"\npin,1,\"")
-    == "quotes join lines that look like separate rows, starting on line 2"
-}
-
-test "a row that isn't CSV is refused, but doesn't hide a mistake above it" {
-  expect File.crib.read("{crib_header}ring,1\npin,\"1") == "a quote isn't closed, on line 3"
-  expect File.crib.read("{crib_header}ring,-1\npin,\"1") == "count: can't be negative, on line 2"
-}
-
-type Commas = Int where 0 <= it <= 7
-
-test "a note of several lines is refused just if two lines have as many commas as the header" (
-  note_lines: List<Commas>,
-  column: u8,
-) {
-  (file, ending) = (each(File.all), each("\n", "\r\n"))
-  note = note_lines.map(commas => "a,".repeat(commas)).join(ending)
-  header = file.with_note(0, "note", column)
-  row = file.with_note(2, "\"{note}\"", column)
-  rows = [
-    header,
-    "",
-    file.with_note(1, "\"a{ending}b\"", column),
-    row,
-    file.with_note(3, "", column),
-  ]
-
-  full_lines = row.lines().count(line => line.count(",") >= header.count(","))
-  expect file.read(rows.join(ending))
-    == if full_lines >= 2 {
-      "quotes join lines that look like separate rows, starting on line 5"
-    } else {
-      "read 3"
-    }
-}
-
-table BlankCell | typed: Str {
-  empty         | ""
-  space         | " "
-  tab           | "\t"
-  no_break      | "\u{a0} "
-  zero_width    | "\u{200b}"
-  quoted        | `""`
-  two_lines     | "\" \n\""
-}
-
-// Each blank row goes before the line that has its position, or else at the end.
-data BlankRow { position: u8, cells: List<BlankCell> }
-
-fn with_blank_rows(lines: [Text], blanks: [BlankRow], ending: Str) -> Text {
-  var rows = List<Text>()
-  for at in 0..=lines.size {
-    for blank in blanks {
-      if Int(blank.position) % (lines.size + 1) != at { continue }
-      rows.push(blank.cells.map(cell => cell.typed).join(","))
-    }
-
-    if at < lines.size { rows.push(lines[at]) }
-  }
-
-  rows.join(ending)
-}
-
-test "blank rows change nothing but the line that a message gives" (blanks: List<BlankRow>) {
-  (file, ending, start) = (each(File.all), each("\n", "\r\n"), each("", "\u{feff}"))
-  notes = ["note", "rush", "\"a\n \n\nb\"", "last"]
-  lines = List.filled_by(notes.size, number => file.with_note(number, notes[number], column: 0))
-  text = start + with_blank_rows(lines, blanks, ending)
-  expect file.read(text) == "read 3"
-
-  // A row isn't blank if just its note is filled in.
-  note_alone = "last" + ",".repeat(lines[0].count(","))
-  line = text.cut_text("last").0.count("\n") + 1
-  expect file.read(text.replace(lines[3], note_alone)).ends_with(", on line {line}")
-
-  no_header = start + with_blank_rows([], blanks, ending)
-  expect file.read(no_header).contains("there's no column with this name")
-}
-
-test "a row of any kind of space is blank" {
-  for space in spaces() + ['\t', '\u{b}', '\u{c}', '\u{85}', '\u{2028}', '\u{2029}'] {
-    expect File.crib.read("{space}\n{crib_header}{space},{space}\nring,1\n{space}") == "read 1"
-  }
-}
-
-test "a blank row is no header to judge other rows by, and isn't judged by the header" {
-  header = "applicator,count,note\n"
-  joined = "quotes join lines that look like separate rows, starting on line 3"
-  expect File.crib.read(",,,,,\n{header}ring,1,\"\npin,1,\"") == joined
-  expect File.crib.read(" \n{header}ring,1,\"a\nb\"") == "read 1"
-  expect File.crib.read("{header},,\"\n\",,\nring,1,") == "read 1"
-  expect File.crib.read(",\ncount,{header}") == "count: two columns have this name, on line 2"
-}
-
-test "a line inside a note isn't a row, even if it looks like a blank one" {
-  expect File.crib.read("applicator,count,note\nring,1,\"a\n,,\nb\"")
-    == "quotes join lines that look like separate rows, starting on line 2"
 }
