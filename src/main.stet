@@ -70,14 +70,14 @@ fn dispatch(options: Options) -> Bool {
 
   reels = load(options.reels, read_reels)
   batches = make_batches(load(options.orders, read_wires))
-  crib = if options.crib is some(file) { some(load(file, read_crib)) } else { none }
+  maybe_owned = if options.crib is some(file) { some(load(file, read_crib)) } else { none }
   fitted = if options.fitted is some(file) {
-    load(file, text => read_fitted(text, options.machines, crib))
+    load(file, text => read_fitted(text, options.machines, maybe_owned))
   } else {
     Fitted()
   }
 
-  outcome = run_shift(reels, batches, options.settings(), crib, fitted)
+  outcome = run_shift(reels, batches, options.settings(), maybe_owned, fitted)
   io.with_stdout(print => print(report(outcome, batches))) catch e {
     fail Failure.lost_output("the report is incomplete: {e}")
   }

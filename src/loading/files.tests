@@ -16,13 +16,13 @@ pub table File | header: Str   | row: Str {
 }
 
 // Returns how many rows were read, or else why the file was refused. Only a fitted file is held
-// against the machines and the crib.
-pub fn File.read(self, text: Str, machines: Int = 1000, crib: Crib? = none) -> Text {
+// against the machines and what's owned.
+pub fn File.read(self, text: Str, machines: Int = 1000, maybe_owned: Crib? = none) -> Text {
   rows = match self {
     :reels => read_reels(text).size
     :orders => read_wires(text).size
     :crib => read_crib(text).counts.size
-    :fitted => read_fitted(text, machines, crib).presses.size
+    :fitted => read_fitted(text, machines, maybe_owned).presses.size
   } catch e {
     return e.message
   }

@@ -72,12 +72,13 @@ pub fn read_crib(text: Str) -> Crib fails InvalidSheet {
 }
 
 // With a crib, what's fitted has to be among what it lists.
-pub fn read_fitted(text: Str, machines: Int, crib: Crib? = none) -> Fitted fails InvalidSheet {
+pub fn read_fitted(text: Str, machines: Int, maybe_owned: Crib? = none) -> Fitted
+    fails InvalidSheet {
   claim if succeeds {
     every machine, _ in result.presses { 1 <= machine <= machines }
   }
 
-  claim if succeeds and crib is some(owned) {
+  claim if succeeds and maybe_owned is some(owned) {
     every name: Name { result.presses_with(name) <= owned.count(name) }
   }
 
@@ -92,7 +93,7 @@ pub fn read_fitted(text: Str, machines: Int, crib: Crib? = none) -> Fitted fails
   }
 
   applicators = fitted.applicators()
-  if crib is some(owned) and owned.first_lacking(applicators) is some(name) {
+  if maybe_owned is some(owned) and owned.first_lacking(applicators) is some(name) {
     presses = applicators.count(other => other == name).with_noun("press", "presses")
     fail InvalidSheet {
       message: "applicator {name} is on {presses}, but the crib lists {owned.count(name)}",

@@ -233,10 +233,10 @@ test "a name is the same however its accents are stored" (text: Text) {
 }
 
 test "a crib is read as the reels are, and has none of what it doesn't list" {
-  crib =
+  owned =
     read_crib("count,applicator,Qty,Qty\r\n2.0, ring\u{a0},A,\r\n\r\n,,,\r\n0,tab,C,\r\n1,None,,")
   names: List<Name> = ["ring", "tab", "None", "Ring", "pin"]
-  expect names.map(name => Int(crib.count(name))) == [2, 0, 1, 0, 0]
+  expect names.map(name => Int(owned.count(name))) == [2, 0, 1, 0, 0]
   expect read_crib(crib_header).counts.is_empty()
 }
 
@@ -324,11 +324,11 @@ test "a machine is written just as a length may be" {
 }
 
 test "with a crib, no more of an applicator can be fitted than it lists" {
-  crib = read_crib("{crib_header}ring,2\ntab,0")
-  expect File.fitted.read("{fitted_header}1,ring,none\n9,none,ring", crib: crib) == "read 2"
-  expect File.fitted.read("{fitted_header}1,ring,ring\n9,none,ring", crib: crib)
+  owned = read_crib("{crib_header}ring,2\ntab,0")
+  expect File.fitted.read("{fitted_header}1,ring,none\n9,none,ring", maybe_owned: owned) == "read 2"
+  expect File.fitted.read("{fitted_header}1,ring,ring\n9,none,ring", maybe_owned: owned)
     == "applicator ring is on 3 presses, but the crib lists 2"
   unowned = each("tab", "pin")
-  expect File.fitted.read("{fitted_header}1,ring,{unowned}", crib: crib)
+  expect File.fitted.read("{fitted_header}1,ring,{unowned}", maybe_owned: owned)
     == "applicator {unowned} is on 1 press, but the crib lists 0"
 }

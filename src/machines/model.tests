@@ -57,14 +57,14 @@ fn run_model(
   reels: [Reel],
   batches: [Batch],
   settings: Settings,
-  crib: Crib?,
+  maybe_owned: Crib?,
   fitted: Fitted,
 ) -> Model {
   var model = Model {
     machines: List.filled(settings.machines, ModelMachine {}),
     remaining: reels.map(reel => Int(reel.start)),
     untaken: List.filled_by(batches.size, index => index),
-    crib: crib.map(
+    crib: maybe_owned.map(
       owned => owned.counts.entry_list().flat_map(it => List.filled(it.value, it.key))
     ),
   }
@@ -76,8 +76,8 @@ fn run_model(
   for number, on in fitted.presses {
     model.machines[number - 1] = ModelMachine { left: on.left, right: on.right }
     for press in [on.left, on.right] {
-      if press is some(name) and edit model.crib is some(owned) {
-        owned.remove(owned.find(name) else panic("what's fitted is owned"))
+      if press is some(name) and edit model.crib is some(crib) {
+        crib.remove(crib.find(name) else panic("what's fitted is owned"))
       }
     }
   }
@@ -194,11 +194,11 @@ fn expect_as_model(
   reels: [Reel],
   batches: [Batch],
   settings: Settings,
-  crib: Crib?,
+  maybe_owned: Crib?,
   fitted: Fitted = Fitted(),
 ) {
-  outcome = run_shift(reels, batches, settings, crib, fitted)
-  model = run_model(reels, batches, settings, crib, fitted)
+  outcome = run_shift(reels, batches, settings, maybe_owned, fitted)
+  model = run_model(reels, batches, settings, maybe_owned, fitted)
   expect model.untaken.is_empty()
   expect outcome.reels.map(reel => Int(reel.remaining)) == model.remaining
   for index, machine in model.machines {
@@ -256,9 +256,9 @@ test "a shift makes the model's cuts, from the same reels and at the same times"
   expect_as_model(reels, batches, settings, crib_of(rings, forks))
 
   on = press_samples[..settings.machines]
-  crib = crib_of(max(rings, presses_with(:ring, on)), max(forks, presses_with(:fork, on)))
+  owned = crib_of(max(rings, presses_with(:ring, on)), max(forks, presses_with(:fork, on)))
   expect_as_model(reels, batches, settings, none, fitted_of(on))
-  expect_as_model(reels, batches, settings, crib, fitted_of(on))
+  expect_as_model(reels, batches, settings, owned, fitted_of(on))
 }
 
 // Generated lists are short, and the samples' lengths and times are tiny.

@@ -73,46 +73,50 @@ internal spec fn given_back() -> [Name] {
 
 const needs_nothing = Tooling { left: bare_end, right: bare_end }
 
-// Leaves out the batches that the crib has too few applicators for. With no crib, a batch needs
+// Leaves out the batches that the shop owns too few applicators for. With no crib, a batch needs
 // nothing from it, just as if both its ends were bare. So they all tie, and are given out in order.
 // The applicators that are `already_on` the machines are owned, but start out of the crib.
-internal fn BatchQueue.new(batches: [Batch], owned: Crib?, already_on: [Name] = []) -> BatchQueue {
+internal fn BatchQueue.new(
+  batches: [Batch],
+  maybe_owned: Crib?,
+  already_on: [Name] = [],
+) -> BatchQueue {
   claim result.given == []
-  claim if owned is some(crib) {
-    identical(result.owned, crib)
+  claim if maybe_owned is some(owned) {
+    identical(result.owned, owned)
       and result.needs == batches.map(batch => batch.tooling)
       and every name: Name {
-        result.crib.count(name) + already_on.count_of(name) == crib.count(name)
+        result.crib.count(name) + already_on.count_of(name) == owned.count(name)
       }
   } else {
     identical(result.crib, result.owned) and result.needs == batches.map(_ => needs_nothing)
   }
 
-  crib = owned else Crib { counts: Map() }
-  spec needs = batches.map(batch => if owned is none { needs_nothing } else { batch.tooling })
+  owned = maybe_owned else Crib { counts: Map() }
+  spec needs = batches.map(batch => if maybe_owned is none { needs_nothing } else { batch.tooling })
   var groups = Map<Tooling, List<Int>>()
   for index, batch in reverse batches {
     invariant every tooling, group in groups {
       is_descending(group)
-        and can_make(crib, tooling)
+        and can_make(owned, tooling)
         and every other in group { index <= other < needs.size and needs[other] == tooling }
     }
 
     invariant every other in index..needs.size {
-      if can_make(crib, needs[other]) {
+      if can_make(owned, needs[other]) {
         groups.get(needs[other]) is some(group) and group.has(other)
       }
     }
 
-    needed = if owned is none { needs_nothing } else { batch.tooling }
-    if crib.shortage(needed) is none { groups.get_or_insert(needed, []).push(index) }
+    needed = if maybe_owned is none { needs_nothing } else { batch.tooling }
+    if owned.shortage(needed) is none { groups.get_or_insert(needed, []).push(index) }
   }
 
-  var in_crib = crib
+  var crib = owned
 
   // allow(slow-guard): it's checked once, as the shift begins.
-  if owned is not none { in_crib.take_out(already_on) }
-  BatchQueue { groups, crib: in_crib, owned: proof_only(crib), needs: proof_only(needs) }
+  if maybe_owned is not none { crib.take_out(already_on) }
+  BatchQueue { groups, crib, owned: proof_only(owned), needs: proof_only(needs) }
 }
 
 // Gives out a batch that no machine has had yet, along with the applicators for its changes.

@@ -140,8 +140,12 @@ internal spec fn can_make(owned: Crib, tooling: Tooling) -> Bool {
 
 // The shortages are just the batches that can't be made. Each names its batch's left applicator if
 // there are too few of that, and otherwise the right one.
-internal spec fn lists_shortages(shortages: [Shortage], batches: [Batch], crib: Crib?) -> Bool {
-  owned = crib else return shortages.is_empty()
+internal spec fn lists_shortages(
+  shortages: [Shortage],
+  batches: [Batch],
+  maybe_owned: Crib?,
+) -> Bool {
+  owned = maybe_owned else return shortages.is_empty()
   shortages.map(shortage => (shortage.applicator, shortage.wires))
     == batches.filter(batch => not can_make(owned, batch.tooling)).map(batch => {
       tooling = batch.tooling

@@ -21,12 +21,12 @@ import ./rules {
 import ./settings { Settings }
 import ./turns { Agenda, Turns, take_turns }
 
-// With no crib, there are enough applicators for every machine. A crib includes what's fitted.
+// What's owned includes what's fitted. Without it, there are enough applicators for every machine.
 pub fn run_shift(
   reels: [Reel],
   batches: [Batch],
   settings: Settings,
-  crib: Crib? = none,
+  maybe_owned: Crib? = none,
   fitted: Fitted = Fitted(),
 ) -> Outcome {
   claim lists_working(
@@ -40,7 +40,7 @@ pub fn run_shift(
 
   claim every timeline in result.timelines { finishes_its_batches(timeline.events, batches) }
 
-  claim lists_shortages(result.shortages, batches, crib)
+  claim lists_shortages(result.shortages, batches, maybe_owned)
 
   // Each timeline is the one that its machine made, so `run_machine`'s claims hold of it.
   claim every timeline in result.timelines {
@@ -52,7 +52,7 @@ pub fn run_shift(
   claim never uses Slots.pull except [Rack.draw]
   claim never uses Slots.cut except [Rack.draw]
 
-  with Slots = slots_for(reels) { run_machines(reels, batches, settings, crib, fitted) }
+  with Slots = slots_for(reels) { run_machines(reels, batches, settings, maybe_owned, fitted) }
 }
 
 // The caller provides the reels' slots, so that a test can watch them.
@@ -60,7 +60,7 @@ fn run_machines(
   reels: [Reel],
   batches: [Batch],
   settings: Settings,
-  crib: Crib?,
+  maybe_owned: Crib?,
   fitted: Fitted,
 ) -> Outcome {
   claim lists_working(
@@ -78,11 +78,11 @@ fn run_machines(
   }
 
   claim before Rack.draw(used, _, _) { used.reels == reels and used.lead_in == settings.lead_in }
-  claim lists_shortages(result.shortages, batches, crib)
+  claim lists_shortages(result.shortages, batches, maybe_owned)
 
   rack = Rack(reels, settings.lead_in)
   working = working_machines(min(settings.machines, batches.size), fitted)
-  timelines = with Batches = BatchQueue(batches, crib, fitted.applicators()),
+  timelines = with Batches = BatchQueue(batches, maybe_owned, fitted.applicators()),
       Turns = Agenda(working) {
     tasks.map_index(working.size, index => {
       number = working[index]
@@ -97,7 +97,7 @@ fn run_machines(
     machines: settings.machines,
     timelines,
     reels: List.filled_by(reels.size, slot => Slots.reel(slot)),
-    shortages: if crib is some(owned) { shortages(batches, owned) } else { [] },
+    shortages: if maybe_owned is some(owned) { shortages(batches, owned) } else { [] },
   }
 }
 

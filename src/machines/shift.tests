@@ -135,9 +135,9 @@ test "in any order of tasks, no more applicators are fitted than owned, and no m
   forks: Few,
 ) {
   (reels, wires, settings) = (reels_of(reel_samples), wires_of(wire_samples), sample.settings())
-  (batches, crib) = (make_batches(wires), crib_of(rings, forks))
-  outcome = simulate(only: [], () => run_shift(reels, batches, settings, crib))
-  expect outcome == run_shift(reels, batches, settings, crib)
+  (batches, owned) = (make_batches(wires), crib_of(rings, forks))
+  outcome = simulate(only: [], () => run_shift(reels, batches, settings, owned))
+  expect outcome == run_shift(reels, batches, settings, owned)
   expect most_fitted(outcome, "ring", settings) <= rings
   expect most_fitted(outcome, "fork", settings) <= forks
   audit(outcome, reels, wires.filter(wire => can_make(wire, rings, forks)), sample.lead_in)
@@ -156,9 +156,9 @@ test "the same holds when the machines start with applicators on" (
   on = press_samples[..settings.machines]
   (rings_on, forks_on) = (presses_with(:ring, on), presses_with(:fork, on))
   (rings, forks) = (rings_on + spares[0] / 2, forks_on + spares[1] / 2)
-  (batches, crib, fitted) = (make_batches(wires), crib_of(rings, forks), fitted_of(on))
-  outcome = simulate(only: [], () => run_shift(reels, batches, settings, crib, fitted))
-  expect outcome == run_shift(reels, batches, settings, crib, fitted)
+  (batches, owned, fitted) = (make_batches(wires), crib_of(rings, forks), fitted_of(on))
+  outcome = simulate(only: [], () => run_shift(reels, batches, settings, owned, fitted))
+  expect outcome == run_shift(reels, batches, settings, owned, fitted)
   expect most_fitted(outcome, "ring", settings, rings_on) <= rings
   expect most_fitted(outcome, "fork", settings, forks_on) <= forks
   audit(outcome, reels, wires.filter(wire => can_make(wire, rings, forks)), sample.lead_in, fitted)

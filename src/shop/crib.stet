@@ -1,4 +1,6 @@
-// The applicators that no machine has. As it's read from its file, it's all that the shop owns.
+// A count of each applicator. Throughout the program, a Crib that's named `owned` is all that the
+// shop owns, as its file lists them, and one that's named `crib` is those that no machine has now.
+// `maybe_owned` is none in a run without that file, where there are enough for every machine.
 pub module
 
 import ./presses { Presses, is_ready }
