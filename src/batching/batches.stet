@@ -11,8 +11,8 @@ pub type Batch {
   claim @wires.size > 0
   claim every wire in @wires { wire.stock == @stock and wire.tooling == @tooling }
 
-// Returns the batches in the order that the machines take them. Those with the same applicators
-// are next to each other, so that a machine's next batch often needs no change.
+// Returns the batches in the order of their numbers. Without a crib, the machines take them in that
+// order, so those with the same applicators are next to each other, and often need no change.
 pub fn make_batches(wires: [Wire]) -> List<Batch> {
   claim is_each_in_one_batch(wires, result)
   claim every batch in result { has_just_its_kind(batch, wires) }

@@ -197,5 +197,5 @@ fn BatchQueue.give_back(edit self, applicator: Name) {
     @crib.count(name) == (old @crib).count(name) + Int(name == applicator)
   }
 
-  @crib.put_back(applicator)
+  @crib.give_back(applicator)
 }

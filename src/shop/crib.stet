@@ -73,4 +73,4 @@ pub fn Crib.equip(edit self, presses: Presses, tooling: Tooling) {
   if not is_ready(presses.right, tooling.right) { @counts[tooling.right] -= 1 }
 }
 
-pub fn Crib.put_back(edit self, applicator: Name) { @counts.get_or_insert(applicator, 0) += 1 }
+pub fn Crib.give_back(edit self, applicator: Name) { @counts.get_or_insert(applicator, 0) += 1 }

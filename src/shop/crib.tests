@@ -29,7 +29,7 @@ test "only the applicators that are changed to leave the crib" {
   crib.equip(Presses { left: "pin" }, Tooling { left: "pin", right: "pin" })
   crib.equip(Presses { left: "ring" }, Tooling { left: "none", right: "none" })
   expect crib == crib_of(0, 1)
-  crib.put_back("ring")
+  crib.give_back("ring")
   expect crib == crib_of(1, 1)
 }
 

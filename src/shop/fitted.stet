@@ -17,10 +17,10 @@ pub fn Fitted.set(edit self, machine: Int, left: Name, right: Name) {
   claim @on(machine).right == if right == "none" { none } else { some(right) }
   claim every other: Int { other == machine or @on(other) == (old self).on(other) }
 
-  @presses[machine] = Presses { left: press_with(left), right: press_with(right) }
+  @presses[machine] = Presses { left: none_if_bare(left), right: none_if_bare(right) }
 }
 
-fn press_with(name: Name) -> Name? {
+fn none_if_bare(name: Name) -> Name? {
   if name == bare_end { none } else { name }
 }
 
