@@ -104,6 +104,8 @@ pub fn read_fitted(text: Str, machines: Int, maybe_owned: Crib? = none) -> Fitte
 }
 
 fn find_machine(written: MachineNumber, machines: Int) -> Int {
+  claim if succeeds { 1 <= result <= machines }
+
   number = short_form(written)
   if number.to_int() is some(machine) and 1 <= machine <= machines { return machine }
   fail InvalidSheet { message: "there's no machine {number}, as --machines is {machines}" }
