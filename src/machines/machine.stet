@@ -6,8 +6,8 @@ import shop/wires { Millimeters, Name, Tooling, Wire, bare_end }
 import ./queue { Batches, batches_given, given_back, loans }
 import ./rack { Rack, put_back }
 import ./rules {
-  adds_cuts, batches_in, count_on, cuts_in, has_right_applicators, has_same_work, lead_ins_in,
-  press_after, uses_of, wires_in,
+  adds_cuts, batches_in, count_on, cuts_in, has_right_applicators, has_same_wires, has_same_work,
+  lead_ins_in, press_after, uses_of, wires_in,
 }
 import ./settings { Settings }
 import ./turns
@@ -41,7 +41,6 @@ internal fn Machine.new(number: Int, settings: Settings, take start: Presses) ->
 // `run_batch`, it has to be this machine's turn, and it is again on return.
 internal fn Machine.get_batch(edit self) -> Int? {
   claim has_same_work(old @timeline.events, @timeline.events)
-  claim lead_ins_in(@timeline.events) == lead_ins_in(old @timeline.events)
   claim batches_given() == if result is some(index) { [index] } else { [] }
   claim if result is none { last Batches.next returned :none_left }
 
@@ -62,7 +61,6 @@ internal fn Machine.get_batch(edit self) -> Int? {
 // That's why only one is recalled at a time, and it recalls the next if it gets a batch.
 fn Machine.wait_for_batch(edit self) -> Int? {
   claim has_same_work(old @timeline.events, @timeline.events)
-  claim lead_ins_in(@timeline.events) == lead_ins_in(old @timeline.events)
   claim batches_given() == if result is some(index) { [index] } else { [] }
   claim if result is none { last Batches.next returned :none_left }
   claim loans() == if result is some(index) { [(@presses, index)] } else { [] }
@@ -106,7 +104,6 @@ fn Machine.empty_press(edit self, end: End) {
   claim given_back()
     == if press_after(old @start, old @timeline.events, end) is some(name) { [name] } else { [] }
   claim has_same_work(old @timeline.events, @timeline.events)
-  claim lead_ins_in(@timeline.events) == lead_ins_in(old @timeline.events)
 
   edit press = if end is :left { @presses.left } else { @presses.right }
   applicator = press.take() else return
@@ -205,7 +202,7 @@ fn Machine.make_wire(edit self, rack: Rack, edit held: Int?, wire: Wire) {
 
 fn Machine.set_up(edit self, reel: Name, tooling: Tooling, lead_in: Millimeters) {
   claim @presses.are_ready(tooling) and @accounts_for(old @presses, tooling)
-  claim has_same_work(old @timeline.events, @timeline.events)
+  claim has_same_wires(old @timeline.events, @timeline.events)
   claim lead_ins_in(@timeline.events)
     == lead_ins_in(old @timeline.events) + [(some(reel), Int(lead_in))]
 
@@ -220,7 +217,6 @@ fn Machine.fit(edit self, end: End, to: Name) {
   claim @presses.right == if end is :right and to != bare_end { to } else { old @presses.right }
   claim if to == bare_end { @timeline == old @timeline }  // It takes no time, and isn't shown.
   claim has_same_work(old @timeline.events, @timeline.events)
-  claim lead_ins_in(@timeline.events) == lead_ins_in(old @timeline.events)
 
   // Just the applicator that comes off goes back, and not until the change has ended.
   claim given_back()

@@ -39,19 +39,24 @@ internal spec fn adds_cuts(before: [Event], after: [Event], cuts: [(Name?, Wire)
   }
 }
 
+// Each lead-in's reel and length.
+internal spec fn lead_ins_in(events: [Event]) -> [(Name?, Int)] {
+  events.flat_map(event => {
+    if event.action is :feed_lead_in(reel, length) { [(some(reel), Int(length))] } else { [] }
+  })
+}
+
 // No batch is taken, and no wire is cut or skipped, from `before` to `after`.
-internal spec fn has_same_work(before: [Event], after: [Event]) -> Bool {
+internal spec fn has_same_wires(before: [Event], after: [Event]) -> Bool {
   batches_in(after) == batches_in(before)
     and wires_in(after) == wires_in(before)
     and cuts_in(after) == cuts_in(before)
     and skips_in(after) == skips_in(before)
 }
 
-// Each lead-in's reel and length.
-internal spec fn lead_ins_in(events: [Event]) -> [(Name?, Int)] {
-  events.flat_map(event => {
-    if event.action is :feed_lead_in(reel, length) { [(some(reel), Int(length))] } else { [] }
-  })
+// Nor is a lead-in fed, so nothing at all comes off a reel.
+internal spec fn has_same_work(before: [Event], after: [Event]) -> Bool {
+  has_same_wires(before, after) and lead_ins_in(after) == lead_ins_in(before)
 }
 
 // A machine that isn't listed starts with both presses empty.
