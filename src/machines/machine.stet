@@ -7,7 +7,7 @@ import ./queue { Batches, batches_given, given_back, loans }
 import ./rack { Rack, put_back }
 import ./rules {
   adds_cuts, batches_in, count_on, cuts_in, has_right_applicators, has_same_wires, has_same_work,
-  lead_ins_in, press_after, uses_of, wires_in,
+  lead_ins_in, press_after, press_at, uses_of, wires_in,
 }
 import ./settings { Settings }
 import ./turns
@@ -101,8 +101,7 @@ fn Machine.empty_press(edit self, end: End) {
       Presses { ..old @presses, right: none }
     }
 
-  claim given_back()
-    == if press_after(old @start, old @timeline.events, end) is some(name) { [name] } else { [] }
+  claim given_back() == if press_at(old @presses, end) is some(name) { [name] } else { [] }
   claim has_same_work(old @timeline.events, @timeline.events)
 
   edit press = if end is :left { @presses.left } else { @presses.right }
@@ -220,13 +219,11 @@ fn Machine.fit(edit self, end: End, to: Name) {
 
   // Just the applicator that comes off goes back, and not until the change has ended.
   claim given_back()
-    == if press_after(old @start, old @timeline.events, end) is some(name)
-        and to != bare_end
-        and to != name {
-          [name]
-        } else {
-          []
-        }
+    == if press_at(old @presses, end) is some(name) and to != bare_end and to != name {
+      [name]
+    } else {
+      []
+    }
 
   claim before Batches.give_back(_) {
     turns.wait_until(

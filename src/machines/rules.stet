@@ -67,10 +67,15 @@ internal spec fn start_of(machine: Int, fitted: Fitted) -> Presses {
 // The applicator that the last change at this end put on, or else the one that it started with.
 // It's none if there was neither, or that has been returned since.
 internal spec fn press_after(start: Presses, events: [Event], end: End) -> Name? {
-  last = events.last() else return if end is :left { start.left } else { start.right }
+  last = events.last() else return press_at(start, end)
   if last.action is :change_applicator(change) and change.end == end { return change.to }
   if last.action is :return_applicator(emptied, _) and emptied == end { return none }
   press_after(start, events[..events.size - 1], end)
+}
+
+// The applicator that's on the press at this end.
+internal spec fn press_at(presses: Presses, end: End) -> Name? {
+  if end is :left { presses.left } else { presses.right }
 }
 
 // A press suits a wire's end if that's bare, or the press has its applicator on.
@@ -111,7 +116,7 @@ spec fn is_untouched(events: [Event], end: End) -> Bool {
 internal spec fn begins_from(start: Presses, events: [Event]) -> Bool {
   every at, event in events {
     if event.action is :change_applicator(change) and is_untouched(events[..at], change.end) {
-      change.from == if change.end is :left { start.left } else { start.right }
+      change.from == press_at(start, change.end)
     }
   }
 }
