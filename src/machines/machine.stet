@@ -1,13 +1,13 @@
 // One cutting machine, which works through a batch and keeps its own timeline.
 import batching/batches { Batch }
-import shop/presses { Presses, is_ready }
+import shop/presses { Presses, count_on, is_ready }
 import shop/timeline { ApplicatorChange, End, Timeline, skips_in }
 import shop/wires { Millimeters, Name, Tooling, Wire, bare_end }
 import ./queue { Batches, batches_given, given_back, loans }
 import ./rack { Rack, put_back }
 import ./rules {
-  adds_cuts, batches_in, count_on, cuts_in, has_right_applicators, has_same_wires, has_same_work,
-  lead_ins_in, press_after, press_at, uses_of, wires_in,
+  adds_cuts, batches_in, cuts_in, has_right_applicators, has_same_wires, has_same_work, lead_ins_in,
+  press_after, press_at, uses_of, wires_in,
 }
 import ./settings { Settings }
 import ./turns

@@ -73,6 +73,11 @@ internal spec fn press_after(start: Presses, events: [Event], end: End) -> Name?
   press_after(start, events[..events.size - 1], end)
 }
 
+// What's on both presses, going by the timeline.
+internal spec fn presses_after(start: Presses, events: [Event]) -> Presses {
+  Presses { left: press_after(start, events, :left), right: press_after(start, events, :right) }
+}
+
 // The applicator that's on the press at this end.
 internal spec fn press_at(presses: Presses, end: End) -> Name? {
   if end is :left { presses.left } else { presses.right }
@@ -162,11 +167,6 @@ internal spec fn lists_shortages(
       is_left_short = uses_of(tooling.left, Presses {}, tooling) > owned.count(tooling.left)
       (if is_left_short { tooling.left } else { tooling.right }, batch.wires)
     })
-}
-
-// How many of this applicator are on these presses.
-internal spec fn count_on(presses: Presses, applicator: Name) -> Int {
-  Int(presses.left == applicator) + Int(presses.right == applicator)
 }
 
 // They're the first `count` machines and any others with an applicator on, once and in order.

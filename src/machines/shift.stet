@@ -6,7 +6,7 @@ import batching/batches { Batch }
 import shop/crib { Crib }
 import shop/fitted { Fitted }
 import shop/outcome { Outcome, Shortage }
-import shop/presses { Presses }
+import shop/presses { Presses, count_on }
 import shop/reels { Reel }
 import shop/timeline { Event, Timeline, skips_in }
 import shop/wires { Name }
@@ -14,8 +14,8 @@ import ./machine { Machine }
 import ./queue { BatchQueue, Batches, batches_given, given_back, loans }
 import ./rack { Rack, Slots, slots_for }
 import ./rules {
-  adds_cuts, batches_in, begins_from, count_on, first_changes_are_from_start, finishes_its_batches,
-  has_right_applicators, lead_ins_in, lists_shortages, lists_working, press_after, start_of,
+  adds_cuts, batches_in, begins_from, first_changes_are_from_start, finishes_its_batches,
+  has_right_applicators, lead_ins_in, lists_shortages, lists_working, presses_after, start_of,
   uses_of,
 }
 import ./settings { Settings }
@@ -129,13 +129,14 @@ spec fn borrowed(applicator: Name, batches: [Batch]) -> Int {
   })
 }
 
-spec fn has_settled(start: Presses, events: [Event], batches: [Batch]) -> Bool {
-  every name: Name {
-    count_on(start, name) + borrowed(name, batches)
-      == given_back().count_of(name)
-        + Int(press_after(start, events, :left) == name)
-        + Int(press_after(start, events, :right) == name)
-  }
+// How many of this applicator the machine started with or has borrowed, and hasn't given back.
+spec fn owed(applicator: Name, start: Presses, batches: [Batch]) -> Int {
+  count_on(start, applicator) + borrowed(applicator, batches) - given_back().count_of(applicator)
+}
+
+// All that the machine owes the crib is what it has on `now`.
+spec fn has_settled(start: Presses, now: Presses, batches: [Batch]) -> Bool {
+  every name: Name { owed(name, start, batches) == count_on(now, name) }
 }
 
 fn run_machine(
@@ -145,9 +146,10 @@ fn run_machine(
   settings: Settings,
   fitted: Fitted,
 ) -> Timeline {
+  spec start = start_of(number, fitted)
   claim result.machine == number
-  claim has_right_applicators(start_of(number, fitted), result.events)
-  claim begins_from(start_of(number, fitted), result.events)
+  claim has_right_applicators(start, result.events)
+  claim begins_from(start, result.events)
   claim finishes_its_batches(result.events, batches)
 
   // It takes just the batches that the queue gives it, and only stops when there are no more.
@@ -165,15 +167,14 @@ fn run_machine(
 
   // Each applicator that it started with or that the crib gave it has gone back just once, or is
   // still on.
-  claim has_settled(start_of(number, fitted), result.events, batches)
+  claim has_settled(start, presses_after(start, result.events), batches)
 
-  spec start = start_of(number, fitted)
   var machine = Machine(number, settings, fitted.on(number))
   spec var earlier_loans: [(Presses, Int)] = []
   while machine.get_batch() is some(index) {
     invariant finishes_its_batches(machine.timeline.events, batches)
     invariant loans() == earlier_loans
-    invariant has_settled(start, machine.timeline.events, batches)
+    invariant has_settled(start, machine.presses, batches)
     invariant batches_in(machine.timeline.events) == batches_given()
     invariant adds_cuts([], machine.timeline.events, rack.cuts_charged())
     invariant lead_ins_in(machine.timeline.events) == rack.lead_ins_charged()
@@ -183,26 +184,16 @@ fn run_machine(
     spec presses = machine.presses
     spec earlier_loans += [(presses, index)]
     prove loans() == earlier_loans
+
+    // Until the batch has been run, the machine also owes the applicators for its changes.
     prove every name: Name {
-      count_on(start, name) + borrowed(name, batches)
-        == given_back().count_of(name)
-          + count_on(presses, name)
-          + uses_of(name, presses, batch.tooling)
+      owed(name, start, batches) == count_on(presses, name) + uses_of(name, presses, batch.tooling)
     }
 
     machine.run_batch(rack, index, batch)
-    prove every name: Name {
-      count_on(start, name) + borrowed(name, batches)
-        == given_back().count_of(name) + count_on(machine.presses, name)
-    }
   }
 
   prove loans() == earlier_loans
-  prove every name: Name {
-    count_on(start, name) + borrowed(name, batches)
-      == given_back().count_of(name) + count_on(machine.presses, name)
-  }
-
   proof first_changes_are_from_start(start, machine.timeline.events)
   machine.timeline
 }

@@ -1,7 +1,7 @@
 // What's on the machines' presses as the shift begins.
 pub module
 
-import ./presses { Presses }
+import ./presses { Presses, count_on }
 import ./wires { Name, bare_end }
 
 // It's keyed by the machine's number.
@@ -48,5 +48,5 @@ pub spec fn Fitted.presses_with(self, applicator: Name) -> Int {
 }
 
 spec fn count_in(machines: [Presses], applicator: Name) -> Int {
-  machines.sum(on => Int(on.left == applicator) + Int(on.right == applicator))
+  machines.sum(on => count_on(on, applicator))
 }

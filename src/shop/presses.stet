@@ -22,3 +22,8 @@ pub fn Presses.changes_to(self, applicator: Name, tooling: Tooling) -> Int {
   Int(tooling.left == applicator and not is_ready(@left, applicator))
     + Int(tooling.right == applicator and not is_ready(@right, applicator))
 }
+
+// How many of this applicator are on these presses. Only claims use it.
+pub spec fn count_on(presses: Presses, applicator: Name) -> Int {
+  Int(presses.left == applicator) + Int(presses.right == applicator)
+}
