@@ -84,6 +84,9 @@ pub fn read_fitted(text: Str, machines: Int, maybe_owned: Crib? = none) -> Fitte
 
   var fitted = Fitted()
   for row in CsvFile(text).decode<FittedRow>() {
+    // The prover can find this by itself, but only by a long search.
+    invariant every number, _ in fitted.presses { 1 <= number <= machines }
+
     machine = find_machine(row.machine, machines)
     if fitted.presses.has(machine) {
       fail InvalidSheet { message: "machine {machine} is listed twice" }

@@ -170,6 +170,8 @@ fn run_machine(
   claim has_settled(start, presses_after(start, result.events), batches)
 
   var machine = Machine(number, settings, fitted.on(number))
+
+  // This shows the prover that each batch adds just one loan to the sum in `borrowed`.
   spec var earlier_loans: [(Presses, Int)] = []
   while machine.get_batch() is some(index) {
     invariant finishes_its_batches(machine.timeline.events, batches)
