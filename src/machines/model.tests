@@ -1,6 +1,6 @@
 // Compares a shift with a slow, obvious model, which has no tasks, locks or clock, and calls none
 // of the program's code.
-import random
+import random { Rng }
 import batching/batches { Batch, make_batches }
 import shop/crib { Count, Crib }
 import shop/fitted { Fitted }
@@ -261,22 +261,59 @@ test "a shift makes the model's cuts, from the same reels and at the same times"
   expect_as_model(reels, batches, settings, owned, fitted_of(on))
 }
 
-// Generated lists are short, and the samples' lengths and times are tiny.
-test "so does a day in a real shop, with a dozen machines and reels that run out" (seed: u8) {
-  var rng = random.new(seed)
-  reels = List.filled_by(30, index => {
-    Reel("R{index}", Stock { color: "c{rng.below(3)}", gauge: "0.5" }, rng.below(30_000))
-  })
+// Generated lists are short, and the samples' lengths and times are tiny. So the tests below draw
+// their own shifts, in which the colors are c0, c1 and so on.
+fn stock_of(color: Int) -> Stock { Stock { color: "c{color}", gauge: "1" } }
 
-  applicators: List<Name> = ["A0", "A1", "A2", "none"]
-  wires = List.filled_by(300, index => Wire {
+// Returns a reel for each of these colors.
+fn draw_reels(edit rng: Rng, colors: [Int], longest: Int) -> List<Reel> {
+  List.filled_by(colors.size, index => {
+    Reel("R{index}", stock_of(colors[index]), rng.below(longest + 1))
+  })
+}
+
+// Each end is bare, or has one of these applicators.
+fn draw_tooling(edit rng: Rng, applicators: [Name]) -> Tooling {
+  ends: List<Name> = applicators + ["none"]
+  Tooling { left: ends[rng.below(ends.size)], right: ends[rng.below(ends.size)] }
+}
+
+fn draw_batches(
+  edit rng: Rng,
+  applicators: [Name],
+  wires: Size,
+  colors: Int,
+  longest: Int,
+) -> List<Batch> {
+  make_batches(List.filled_by(wires, index => Wire {
     order: "H1",
     number: index + 1,
-    stock: Stock { color: "c{rng.below(3)}", gauge: "0.5" },
-    tooling: Tooling { left: applicators[rng.below(4)], right: applicators[rng.below(4)] },
-    length: 1 + rng.below(5000),
-  })
+    stock: stock_of(rng.below(colors)),
+    tooling: draw_tooling(edit rng, applicators),
+    length: 1 + rng.below(longest),
+  }))
+}
 
+// Everything takes 0 to 2 ms, so that changes, returns and choices keep falling on one moment.
+fn draw_quick_settings(edit rng: Rng, most_machines: Int) -> Settings {
+  Settings {
+    machines: 2 + rng.below(most_machines - 1),
+    lead_in: rng.below(2),
+    feed_speed: 1000,
+    cut_time: 0ms,
+    reel_change: rng.below(2) * 1ms,
+    applicator_change: rng.below(3) * 1ms,
+  }
+}
+
+test "a shift matches the model on a real day, with a dozen machines and reels that run out" (
+  seed: u8,
+) {
+  var rng = random.new(seed)
+  applicators: List<Name> = ["A0", "A1", "A2"]
+  colors = List.filled_by(30, _ => Int(rng.below(3)))
+  reels = draw_reels(edit rng, colors, longest: 29_999)
+  batches = draw_batches(edit rng, applicators, wires: 300, colors: 3, longest: 5000)
   settings = Settings {
     machines: 12,
     lead_in: 150,
@@ -286,74 +323,42 @@ test "so does a day in a real shop, with a dozen machines and reels that run out
     applicator_change: 2m,
   }
 
-  counts = Map.of(applicators[..3], name => (name, Count(rng.below(6))))
-  expect_as_model(reels, make_batches(wires), settings, none)
-  expect_as_model(reels, make_batches(wires), settings, Crib { counts })
+  counts = Map.of(applicators, name => (name, Count(rng.below(6))))
+  expect_as_model(reels, batches, settings, none)
+  expect_as_model(reels, batches, settings, Crib { counts })
 }
 
-// Everything takes 0 to 2 ms, so that changes, returns and choices keep falling on one moment.
-test "so do machines that queue for a few applicators, and often tie" (seed: u16) {
+test "a shift matches the model when machines queue for a few applicators, and often tie" (
+  seed: u16,
+) {
   var rng = random.new(seed)
-  reels = List.filled_by(3, index => {
-    Reel("R{index}", Stock { color: "c{index}", gauge: "1" }, rng.below(40))
-  })
-
-  applicators: List<Name> = ["A0", "A1", "A2", "A3", "A4", "none"]
-  wires = List.filled_by(50, index => Wire {
-    order: "H1",
-    number: index + 1,
-    stock: Stock { color: "c{rng.below(4)}", gauge: "1" },
-    tooling: Tooling { left: applicators[rng.below(6)], right: applicators[rng.below(6)] },
-    length: 1 + rng.below(2),
-  })
-
-  settings = Settings {
-    machines: 2 + rng.below(7),
-    lead_in: rng.below(2),
-    feed_speed: 1000,
-    cut_time: 0ms,
-    reel_change: rng.below(2) * 1ms,
-    applicator_change: rng.below(3) * 1ms,
-  }
-
-  counts = Map.of(applicators[..5], name => (name, Count(1 + rng.below(3))))
-  expect_as_model(reels, make_batches(wires), settings, Crib { counts })
+  applicators: List<Name> = ["A0", "A1", "A2", "A3", "A4"]
+  reels = draw_reels(edit rng, colors: [0, 1, 2], longest: 39)
+  batches = draw_batches(edit rng, applicators, wires: 50, colors: 4, longest: 2)
+  settings = draw_quick_settings(edit rng, most_machines: 8)
+  counts = Map.of(applicators, name => (name, Count(1 + rng.below(3))))
+  expect_as_model(reels, batches, settings, Crib { counts })
 }
 
 // The model runs every machine, and there are often more of them than batches.
-test "so do machines that start with most of the shop's applicators on" (seed: u16) {
+test "a shift matches the model when machines start with most of the shop's applicators on" (
+  seed: u16,
+) {
   var rng = random.new(seed)
-  reels = List.filled_by(2, index => {
-    Reel("R{index}", Stock { color: "c{index}", gauge: "1" }, rng.below(40))
-  })
-
-  applicators: List<Name> = ["A0", "A1", "A2", "A3", "none"]
-  wires = List.filled_by(1 + rng.below(12), index => Wire {
-    order: "H1",
-    number: index + 1,
-    stock: Stock { color: "c{rng.below(3)}", gauge: "1" },
-    tooling: Tooling { left: applicators[rng.below(5)], right: applicators[rng.below(5)] },
-    length: 1 + rng.below(2),
-  })
-
-  settings = Settings {
-    machines: 2 + rng.below(11),
-    lead_in: rng.below(2),
-    feed_speed: 1000,
-    cut_time: 0ms,
-    reel_change: rng.below(2) * 1ms,
-    applicator_change: rng.below(3) * 1ms,
-  }
-
-  var counts = Map.of(applicators[..4], name => (name, Count(rng.below(3) / 2))), fitted = Fitted()
+  applicators: List<Name> = ["A0", "A1", "A2", "A3"]
+  reels = draw_reels(edit rng, colors: [0, 1], longest: 39)
+  wires = 1 + rng.below(12)
+  batches = draw_batches(edit rng, applicators, wires, colors: 3, longest: 2)
+  settings = draw_quick_settings(edit rng, most_machines: 12)
+  var counts = Map.of(applicators, name => (name, Count(rng.below(3) / 2))), fitted = Fitted()
   for number in reverse 1..settings.machines + 1 {
     if rng.below(3) > 0 { continue }
-    (left, right) = (applicators[rng.below(5)], applicators[rng.below(5)])
-    fitted.set(number, left, right)
-    for name in [left, right] {
+    on = draw_tooling(edit rng, applicators)
+    fitted.set(number, on.left, on.right)
+    for name in [on.left, on.right] {
       if name != "none" { counts[name] += 1 }
     }
   }
 
-  expect_as_model(reels, make_batches(wires), settings, Crib { counts }, fitted)
+  expect_as_model(reels, batches, settings, Crib { counts }, fitted)
 }
