@@ -1,5 +1,6 @@
 import sim
 import batching/batches { make_batches }
+import shop/crib { Count }
 import shop/samples {
   Few, SamplePresses, SampleReel, SampleWire, crib_of, fitted_of, presses_with, reels_of, wires_of,
 }
@@ -96,7 +97,7 @@ test "the timelines account for every wire and every millimeter" (
 }
 
 // The most of this applicator that are fitted at any moment, going by the timelines alone.
-fn most_fitted(outcome: Outcome, applicator: Name, settings: Settings, at_start: Int = 0) -> Int {
+fn most_fitted(outcome: Outcome, applicator: Name, settings: Settings, at_start: Int) -> Int {
   var steps = List<(Milliseconds, Int)>()
   for timeline in outcome.timelines {
     for event in timeline.events {
@@ -127,25 +128,39 @@ fn can_make(wire: Wire, rings: Int, forks: Int) -> Bool {
   ends.count(end => end == "ring") <= rings and ends.count(end => end == "fork") <= forks
 }
 
-test "in any order of tasks, no more applicators are fitted than owned, and no machine is stuck" (
+// Runs a shift in any order of tasks, in a shop that owns these rings and forks. Those that the
+// machines start with are among them.
+fn audit_with_crib(
+  reels: [Reel],
+  wires: [Wire],
+  settings: Settings,
+  rings: Count,
+  forks: Count,
+  on: [SamplePresses] = [],
+) {
+  (batches, owned, fitted) = (make_batches(wires), crib_of(rings, forks), fitted_of(on))
+  outcome = simulate(only: [], () => run_shift(reels, batches, settings, owned, fitted))
+  expect outcome == run_shift(reels, batches, settings, owned, fitted)
+  expect most_fitted(outcome, "ring", settings, presses_with(:ring, on)) <= rings
+  expect most_fitted(outcome, "fork", settings, presses_with(:fork, on)) <= forks
+
+  possible = wires.filter(wire => can_make(wire, rings, forks))
+  audit(outcome, reels, possible, settings.lead_in, fitted)
+  expect outcome.shortages.flat_map(shortage => shortage.wires).sorted_by(wire => wire.number)
+    == wires.filter(wire => not can_make(wire, rings, forks))
+}
+
+test "from empty presses, no more applicators are fitted than owned, and no machine is stuck" (
   reel_samples: List<SampleReel>,
   wire_samples: List<SampleWire>,
   sample: SampleSettings,
   rings: Few,
   forks: Few,
 ) {
-  (reels, wires, settings) = (reels_of(reel_samples), wires_of(wire_samples), sample.settings())
-  (batches, owned) = (make_batches(wires), crib_of(rings, forks))
-  outcome = simulate(only: [], () => run_shift(reels, batches, settings, owned))
-  expect outcome == run_shift(reels, batches, settings, owned)
-  expect most_fitted(outcome, "ring", settings) <= rings
-  expect most_fitted(outcome, "fork", settings) <= forks
-  audit(outcome, reels, wires.filter(wire => can_make(wire, rings, forks)), sample.lead_in)
-  expect outcome.shortages.flat_map(shortage => shortage.wires).sorted_by(wire => wire.number)
-    == wires.filter(wire => not can_make(wire, rings, forks))
+  audit_with_crib(reels_of(reel_samples), wires_of(wire_samples), sample.settings(), rings, forks)
 }
 
-test "the same holds when the machines start with applicators on" (
+test "from fitted presses, no more applicators are fitted than owned, and no machine is stuck" (
   reel_samples: List<SampleReel>,
   wire_samples: List<SampleWire>,
   sample: SampleSettings,
@@ -154,17 +169,12 @@ test "the same holds when the machines start with applicators on" (
 ) {
   (reels, wires, settings) = (reels_of(reel_samples), wires_of(wire_samples), sample.settings())
   on = press_samples[..settings.machines]
-  (rings_on, forks_on) = (presses_with(:ring, on), presses_with(:fork, on))
-  (rings, forks) = (rings_on + spares[0] / 2, forks_on + spares[1] / 2)
-  (batches, owned, fitted) = (make_batches(wires), crib_of(rings, forks), fitted_of(on))
-  outcome = simulate(only: [], () => run_shift(reels, batches, settings, owned, fitted))
-  expect outcome == run_shift(reels, batches, settings, owned, fitted)
-  expect most_fitted(outcome, "ring", settings, rings_on) <= rings
-  expect most_fitted(outcome, "fork", settings, forks_on) <= forks
-  audit(outcome, reels, wires.filter(wire => can_make(wire, rings, forks)), sample.lead_in, fitted)
-  expect outcome.shortages.flat_map(shortage => shortage.wires).sorted_by(wire => wire.number)
-    == wires.filter(wire => not can_make(wire, rings, forks))
-  audit(run_shift(reels, batches, settings, none, fitted), reels, wires, sample.lead_in, fitted)
+  rings = presses_with(:ring, on) + spares[0] / 2
+  forks = presses_with(:fork, on) + spares[1] / 2
+  audit_with_crib(reels, wires, settings, rings, forks, on)
+
+  without_crib = run_shift(reels, make_batches(wires), settings, none, fitted_of(on))
+  audit(without_crib, reels, wires, settings.lead_in, fitted_of(on))
 }
 
 test "two machines share a reel, and the later one finds it spent" {
