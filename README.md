@@ -1,40 +1,33 @@
 # reelcut
 
-Plans a day in a wire-harness shop. It groups the ordered wires into batches that share a color, gauge and applicator pair, and simulates several cutting machines that draw on one rack of reels. It prints each machine's timeline, every applicator change, the reels' leftover lengths and the wires that couldn't be supplied.
+reelcut plans a day of cutting in a wire-harness shop. You give it the reels on your rack and the day's orders. It groups the ordered wires into batches that share a color, a gauge and a pair of crimp applicators, so that the machines seldom change tooling. Then it simulates several cutting machines that draw on the one rack. Its report shows what each machine does and when, what's left on each reel, and which wires couldn't be supplied. It changes no file.
 
-## Running it
+## Planning a day
 
-    stet build
-    tmp/main example/reels.csv example/orders.csv --machines 2 --crib example/crib.csv
-
-The files are CSV with a header, and lengths are whole millimeters.
+The files are CSV with a header, and lengths are whole millimeters. `example/reels.csv` has a row for each reel on the rack.
 
     reel,color,gauge,length_mm
     R1,red,0.5,4000
+    R2,red,0.5,2500
+    B1,black,1.0,2000
+
+`example/orders.csv` has a row for each wire, with the applicator that crimps each of its ends.
 
     order,color,gauge,length_mm,left_applicator,right_applicator
     door,red,0.5,1800,ring,spade
+    door,black,1.0,1200,ring,ring
+    door,red,0.5,1800,ring,spade
+    dash,red,0.5,900,ring,spade
+    dash,red,0.5,600,pin,spade
+    dash,black,1.0,1200,ring,ring
+    dash,green,0.5,400,pin,spade
 
-    applicator,count
-    ring,2
+From the top of this project, build the tool and plan those orders on two machines.
 
-    machine,left_applicator,right_applicator
-    1,ring,spade
-    2,none,pin
+    stet build
+    tmp/main example/reels.csv example/orders.csv --machines 2
 
-Each row of the orders is one wire, unless they have a `quantity` column. A row then counts as that many copies of itself, one after another, and the file may order 1,000,000 wires in all. Any other heading that reads `quantity` or `qty` with capitals and invisible characters disregarded, such as `Quantity`, is refused. Any other spelling, such as `Qty.` or `count`, is ignored, so each row is then one wire.
-
-In all four files, a row whose cells are all empty or only spaces of any kind is skipped, wherever it is and however many cells it has. The header is the first row that's left.
-
-A cell in quotes, such as a note, may have several lines. But two ditto marks (`"`) would make one such note of the rows between them. So in all four files, a row that runs over several lines is refused if two of those lines each have at least as many commas as separate the headings. Commas inside quotes count, and the message gives the line where the row starts. A ditto mark on a row that was left short can still swallow the next row.
-
-A gauge such as `1.0` or `0.50` is read as `1` or `0.5`. The applicator `none` means a bare end, for which the machine changes nothing.
-
-The crib lists the applicators that you own, and the plan never has more of one fitted at once. A machine takes the batch with the fewest changes that the crib has applicators for. If there's none, it returns its own and waits. A batch that needs more than you own isn't made, and its wires are listed as not supplied. Without `--crib`, there are enough applicators for every machine, and the batches are taken in order.
-
-The last file is for `--fitted`, as in `--fitted example/fitted.csv`, and says what's still on the presses as the shift begins. There `none` means an empty press, and a machine that isn't listed has both empty. Starting with an applicator on takes no time, and the machine treats it as one that it fitted itself. The crib has to count these applicators too, and the run is refused if more of one are on than it lists.
-
-Here is part of the first command's report. `dash #4` is the fourth wire of the order dash. The last batch needs a ring, and machine 2 has both, so machine 1 returns its applicators.
+It prints this report.
 
     Machine 1
       0:00:00.000  take batch 1: 1 wire of green 0.5, applicators pin / spade
@@ -45,15 +38,76 @@ Here is part of the first command's report. `dash #4` is the fourth wire of the 
       0:02:45.000  fit right applicator spade
       0:04:45.000  feed a lead-in of 150 mm from R1
       0:04:45.075  cut dash #2, 600 mm from R1
-      0:04:45.875  return left applicator pin
-      0:04:45.875  return right applicator spade
-      0:04:45.875  finish
+      0:04:45.875  take batch 4: 3 wires of red 0.5, applicators ring / spade
+      0:04:45.875  pull reel R1
+      0:05:30.875  change left applicator from pin to ring
+      0:07:30.875  feed a lead-in of 150 mm from R1
+      0:07:30.950  cut door #1, 1800 mm from R1
+      0:07:32.350  pull reel R2
+      0:08:17.350  feed a lead-in of 150 mm from R2
+      0:08:17.425  cut door #3, 1800 mm from R2
+      0:08:18.825  pull reel R1
+      0:09:03.825  feed a lead-in of 150 mm from R1
+      0:09:03.900  cut dash #1, 900 mm from R1
+      0:09:04.850  finish
+
+    Machine 2
+      0:00:00.000  take batch 3: 2 wires of black 1, applicators ring / ring
+      0:00:00.000  pull reel B1
+      0:00:45.000  fit left applicator ring
+      0:02:45.000  fit right applicator ring
+      0:04:45.000  feed a lead-in of 150 mm from B1
+      0:04:45.075  cut door #2, 1200 mm from B1
+      0:04:46.175  skip dash #3, 1200 mm: no reel can supply it
+      0:04:46.175  finish
+
+    Applicator changes
+             time  machine  end    from  to
+      0:00:45.000        1  left   -     pin
+      0:00:45.000        2  left   -     ring
+      0:02:45.000        1  right  -     spade
+      0:02:45.000        2  right  -     ring
+      0:05:30.875        1  left   pin   ring
 
     Reels (mm)
       reel  color  gauge  start  cuts  lead-ins  leftover
       R1    red    0.5     4000  3300       450       250
       R2    red    0.5     2500  1800       150       550
       B1    black  1       2000  1200       150       650
+
+    Not supplied
+      wire     color  gauge    mm  why
+      dash #3  black  1      1200  no reel has enough left
+      dash #4  green  0.5     400  not in the rack
+
+    Cut 5 of 7 wires in 4 batches, in 0:09:04.850.
+
+The times count from the start of the shift, and `dash #4` is the fourth wire of the order dash. A lead-in is the length that a machine feeds through, and loses, each time that it pulls a reel. Two wires weren't supplied, because B1 ran short and the rack has no green, so this run exits with 1.
+
+## Planning with the applicators that you own
+
+That plan took it that there are enough applicators for every machine, so the machines took the batches in order. To plan with only the ones that you own, list them in a crib file, such as `example/crib.csv`.
+
+    applicator,count
+    pin,1
+    ring,2
+    spade,1
+
+If yesterday's applicators are still on, list those in a fitted file, such as `example/fitted.csv`. Each machine has a left press and a right press. Here `none` means an empty press, and a machine that isn't listed has both empty.
+
+    machine,left_applicator,right_applicator
+    1,ring,spade
+    2,none,pin
+
+You can give either file or both.
+
+    tmp/main example/reels.csv example/orders.csv --machines 2 --crib example/crib.csv --fitted example/fitted.csv
+
+With a crib, the plan never has more of an applicator fitted at once than you own. A machine takes the batch with the fewest changes that the crib has applicators for. If there's none, it returns its own and waits. A batch that needs more than you own isn't made, and its wires are listed as not supplied.
+
+Starting with an applicator on takes no time and isn't shown, and the machine treats it as one that it fitted itself. The crib file has to count these applicators too, and the run is refused if more of one are on than it lists.
+
+## Options and exit codes
 
 | Option | Default | What it sets |
 |-|-|-|
@@ -68,9 +122,34 @@ Here is part of the first command's report. `dash #4` is the fourth wire of the 
 
 An option that's given twice is refused, even with the same value.
 
-It exits with 0 if every wire was cut, 1 if some weren't supplied (as in the example), 2 for a bad file or option, and 3 if the report couldn't be written. A closed pipe, as after `| head`, ends it with 141. It changes no file. NOTES.md has the finer rules.
+The tool exits with 0 if every wire was cut, 1 if some weren't supplied, 2 for a bad file or option, and 3 if the report couldn't be written. A closed pipe, as after `| head`, ends it with 141.
+
+## More about the files
+
+In the orders, the applicator `none` means a bare end, for which the machine changes nothing. In the orders and the reels, a gauge such as `1.0` or `0.50` is read as `1` or `0.5`.
+
+The orders may have a `quantity` column. A row then counts as that many copies of itself, one after another, and the file may order 1,000,000 wires in all. Any other heading that reads `quantity` or `qty` with capitals and invisible characters disregarded, such as `Quantity`, is refused. Any other spelling, such as `Qty.` or `count`, is ignored, so each row is then one wire.
+
+A length, a quantity or a count that's too large for 64 bits is refused with the message "must be a whole number".
+
+In all four files, a row whose cells are all empty or only spaces of any kind is skipped, wherever it is and however many cells it has. The header is the first row that's left.
+
+A cell in quotes, such as a note, may have several lines. But two ditto marks (`"`) would make one such note of the rows between them. So in all four files, a row that runs over several lines is refused if two of those lines each have at least as many commas as separate the headings. Commas inside quotes count, and the message gives the line where the row starts. That protects a file in which every row was typed with all its cells. A ditto mark on a row that was left short can still swallow the next row.
+
+NOTES.md has the finer rules.
+
+## How long it takes
+
+These times are from a computer with four cores.
+
+- A million wires take about 3 s and 700 MB. If few of them can be supplied, they take about 4 s and 1 GB.
+- With a crib, 50,000 batches of 200 applicator pairs on 20 machines take under a second.
+- With a crib, each choice of a batch looks at every pair that's left, so many different pairs are slow. 50,000 different pairs take 8 to 12 s with 450 applicators. With 50,001 applicators, they take from 55 s to about two minutes.
 
 ## What's proved
+
+Stet's prover has shown that the statements below hold for every input, and `stet prove` checks them again. They cover the batching, each reel's account and each machine's timeline. Reading the files, the way that the machines fit together in a shift, and the report's text are only tested, as the last two sections say.
+
 **Quantities**
 - The rows that were read give as many wires as their quantities add up to. Once a `quantity` column is found, no more than 1,000,000 wires are planned. Finding the column, and that each wire is a copy of its row, are only tested.
 
@@ -108,6 +187,7 @@ It exits with 0 if every wire was cut, 1 if some weren't supplied (as in the exa
 - Reading the files, planning and writing the report use neither the time of day nor random numbers.
 
 ## Where the proofs stop
+
 It's only tested that a good file is accepted and read correctly, that a bad one is refused, and that the shift is planned with the files and options that you gave.
 
 The proofs follow one machine, and one call of a reel or of the queue, at a time. It isn't proved that all the machines share one queue and one rack, filled from your files, or that the report's reels are that rack's. Nor is it proved that the machines act in order of time. So these four facts about a whole shift are only tested:
@@ -119,7 +199,10 @@ The proofs follow one machine, and one call of a reel or of the queue, at a time
 The proofs end at the timelines, before they're turned into text. So what the report shows is only tested, and that includes its list of wires that weren't supplied. The proofs don't say that a shift finishes, or that it never panics. They take it from Stet that each call of a reel or of the queue is one step.
 
 ## What's only tested
-- The four facts above, on generated shifts and in the reports of large ones.
+
+`stet test --scripts` runs the tests.
+
+- The four facts above are tested on generated shifts and in the reports of large ones.
 - Machines never wait on each other for ever. It's also checked whenever a machine starts to wait that another is still at work, so a mistake there would stop the run with a panic.
 - A file with quantities gives the report and exit code of its rows written out, on generated files and on one that orders a million wires.
 - Blank rows don't change what's read from any of the four files, and rows that all have their cells are each read or else refuse the file, whatever quotes are in their notes. Both are tested on generated files.
@@ -128,6 +211,6 @@ The proofs end at the timelines, before they're turned into text. So what the re
 - A machine pulls a reel and feeds a lead-in from it before it cuts from it.
 - A bare end leaves its press as it is, and takes no time.
 - A fitted file whose presses are all empty changes neither the report nor the exit code, on generated files. Starting with an applicator on takes no time and isn't shown.
-- The choice of reels, the times, the returns and the waits, and which waiting machine goes first, which are compared with a plain model, and don't depend on the order in which tasks run. So the same files and options give the same report.
-- The order of the batches, the options and their defaults, reading the files, telling which names and gauges are the same and writing the report. A script audits the report of a shift with 200,000 wires against its files. A million wires take about 3 s and 700 MB, or 1 GB if few of them can be supplied.
-- A script audits 50,000 batches of 200 applicator pairs on 20 machines against their crib. That shift takes under a second. Each choice looks at every pair that's left, so with 50,000 different pairs it takes about 5 s. The script also audits that shift with every applicator on a machine at the start, and one in which 20,000 machines start with one on.
+- The choice of reels, the times, the returns, the waits and which waiting machine goes first are compared with a plain model. They don't depend on the order in which tasks run, so the same files and options give the same report.
+- Tests also cover the order of the batches, the options and their defaults, reading the files, telling which names and gauges are the same, and writing the report.
+- A script audits the report of a shift with 200,000 wires against its files, and one with 50,000 batches on 20 machines against their crib. It also audits that second shift with every applicator on a machine at the start, and one in which 20,000 machines start with one on.

@@ -7,9 +7,20 @@ expect_text() {
   grep -qF -- "$2" "$1" || { echo "expected '$2' in $1, but got: $(cat "$1")"; exit 1; }
 }
 
+# README.md has to show all of this file, indented as a block.
+expect_in_readme() {
+  case $(cat "$example/../README.md") in
+    *"$(sed 's/^./    &/' "$1")"*) ;;
+    *) echo "README.md doesn't show $1 as it is: $(cat "$1")"; exit 1 ;;
+  esac
+}
+
 example=$(dirname "$0")/../example
+for file in "$example"/*.csv; do expect_in_readme "$file"; done
+
 expect_exit 1 "$PROGRAM" "$example/reels.csv" "$example/orders.csv" --machines 2
 expect_text out 'Cut 5 of 7 wires in 4 batches, in 0:09:04.850.'
+expect_in_readme out
 
 expect_exit 1 "$PROGRAM" "$example/reels.csv" "$example/orders.csv" --machines 2 \
   --crib "$example/crib.csv"
