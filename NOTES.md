@@ -17,45 +17,44 @@
 14. Adding blank rows to any file, above its header or between or after its rows, changes neither the report nor the exit code.
 
 ## Other rules
-- Spaces of any kind around a name are dropped. Inside it, a no-break or other special space counts as a plain one, and an accent is the same whether or not it's stored with its letter. Otherwise names are compared exactly, so `Red` isn't `red`, and an order `1.0` isn't `1`. A name can't be blank or have control characters.
-- In the reels and the orders, a gauge made only of the digits 0 to 9, with one point between them, loses the zeros at its end, and then the point if that's last. That short form is what's matched, batched, sorted and printed. Other gauges stay as written, such as `10`, `00`, `.50` and `1.0 mm2`.
-- Columns may come in any order, and others are ignored, even if two have the same name. A column that's used can't be there twice. Only the orders have quantities, so such columns are ignored in the other files.
-- A quantity is written as a length may be. A blank, negative or fractional one refuses the run, and the message gives its line. A row of 0 orders nothing, but its other cells must still be good.
-- Plain spaces and tabs around a heading are dropped. With any other kind of space around it, or one of Unicode's default-ignorable characters anywhere in it, `quantity` is refused as `Quantity` is. A byte order mark is skipped only at the very start of a file, before any blank rows.
-- A wire is at least 1 mm long, and a reel may be empty. No two reels have the same name. A length may be written as `5.0`, but not as `5.000`. One bad row refuses the whole run.
-- The header is held to the rule for rows of several lines too, but a blank row is skipped however many lines it has. A file with only blank rows is refused.
-- A message gives the line as an editor counts it, with the blank rows.
-- A file's last line needs no line break, so a file that was cut short inside its last cell is read as it stands.
-- The applicator pair A/B isn't B/A. Each end has its own press and a wire is never turned around, so they make two batches.
-- Batches are numbered in order of left applicator, right applicator, color and gauge. Without a crib, a machine takes the next one, even if a later one would fit its applicators. A batch's wires are cut in the file's order.
-- When machines are ready at the same moment, the one with the lower number goes first.
+
+### Reading the files
+- One bad row refuses the whole run. A message gives the line as an editor counts it, with the blank rows.
+- Columns may come in any order. A column that's used can't be there twice, and any other is ignored, as `quantity` and `Qty` are outside the orders.
+- Plain spaces and tabs around a heading are dropped. With any other kind of space around it, or one of Unicode's default-ignorable characters anywhere in it, `quantity` is refused as `Quantity` is.
+- A byte order mark is skipped only at the very start of a file, before any blank rows. The last line needs no line break, and a file with only blank rows is refused.
+- The header is held to the rule for rows of several lines too, but a blank row is skipped however many lines it has.
+- Spaces of any kind around a name are dropped. Inside it, a no-break or other special space counts as a plain one, and an accent is the same whether or not it's stored with its letter. Otherwise names are compared exactly, so `Red` isn't `red`, `None` isn't `none`, and an order `1.0` isn't `1`. A name can't be blank or have control characters.
+- A gauge only loses the zeros at its end, and then the point if that's last, if it's the digits 0 to 9 with one point between them. That short form is what's matched, batched, sorted and printed.
+- A length, a quantity, a count and a machine are whole numbers, which may be written as `5.0`, but not as `5.000` or left blank. A wire is at least 1 mm long, a machine is from 1 to `--machines`, and the others are from 0 up. A row with a quantity of 0 orders nothing, but its other cells have to be good.
+- No reel, applicator in the crib or machine can be listed twice, and the crib can't list `none`, even with a count of 0. Machines may be listed in any order.
+- A machine that's listed twice or that I don't have is refused even if its presses are empty, and an applicator that's fitted too often is refused even if no order needs it. The message names the reel, applicator or machine, however long its number is.
+
+### Batches and reels
+- Each end has its own press and a wire is never turned around, so `ring / spade`, `spade / ring` and `ring / none` make three batches.
+- Batches are numbered in order of left applicator, right applicator, color and gauge. A batch's wires are cut in the file's order.
 - A machine pulls the first reel in the file that can supply its wire and that no machine holds, or else the first that can. List remnants first to use them up.
 - Two machines may draw from one reel at the same time, and each feeds its own lead-in. The order in which they reach a short reel decides what it covers, so adding a machine can leave a wire unsupplied.
 - The lead-in is held back on every cut, but only deducted at a pull. So with a lead-in of 100 mm, a 600 mm reel gives one 500 mm wire, but two of them need 1,200 mm, and leave 100.
+- The lead-in and the first wire come off a reel at the moment that it's pulled, before any applicator change. Each later wire comes off as its cut begins.
 - A wire that no reel can supply is skipped, which takes no time. The machine keeps its reel and goes on to the next wire.
 - A reel goes back at the end of a batch, so the next batch pulls one and feeds a lead-in again, even for the same wire.
-- The lead-in and the first wire come off a reel at the moment that it's pulled, before any applicator change. Each later wire comes off as its cut begins.
-- Machines start with no applicators but those in `--fitted`, and fitting one to an empty press counts as a change. Only an end that differs is changed, and only once a reel has been pulled for the batch. Without a crib, there are enough applicators for every machine.
-- `none`, spelled just so, is a bare end. The machine leaves that press as it is, empty or fitted, which takes no time and isn't shown. A later change is from the applicator that's really on. Batches still go by the pair as written, so `ring / none` is its own batch.
+
+### Applicators and time
+- Each applicator starts on the press that `--fitted` gives it, or else in the crib. It fits either end, on one press at a time, so `ring / ring` needs two.
+- A batch's changes, for a machine, are the ends that aren't bare and don't have the right applicator on, so fitting an empty press is one. They're only made once a reel has been pulled for the batch. An applicator that's left on at a bare end stays out of the crib, and a later change is from that one.
+- Whatever happens at one moment goes in order of machine number. So a batch isn't kept for a later machine that has its applicators on. And a machine doesn't see what a higher-numbered one gives back at the moment that it first chooses, so it may return its own applicators just before.
 - Times are whole milliseconds, and a feed's time is rounded up.
-- "Not supplied" is sorted by the order's name, byte by byte, and then by the wire's number. A wire is "not in the rack" unless some reel, even an empty one, has both its color and its gauge.
-- "Applicator changes" is sorted by time, and then by machine. "Reels" has every reel, in the file's order.
-- Only as many machines as there are batches get a heading of their own, even if they're idle. Of the rest, so does one that takes a batch or returns an applicator, and each run of idle ones shares a heading, as in "Machines 4 to 9".
 
-With a crib:
-- A count is a whole number from 0 up, written as a length may be. Listing `none`, even with a count of 0, or an applicator twice refuses the run, and the message names it.
-- All applicators start in the crib, but for those in `--fitted`. Each fits either end, on one press at a time, so `ring / ring` needs two.
-- No machine takes a batch that needs more of an applicator than I own. It keeps its number and counts in the last line. Its wires are "Not supplied" with `too few of applicator ring`, whatever the reels hold, and that names the left one if both are short.
-- A batch's changes, for a machine, are the ends that aren't bare and don't have the right applicator on. The machine can take it only if the crib has an applicator now for each of them, and one on its own other press doesn't count. Of those batches it takes the one with the fewest changes, and then the lowest number.
-- The new applicators leave the crib as the batch is taken. If no reel is pulled for it, they go back unfitted as it ends, and no line shows that. One that's changed goes back when that change ends, and one left on at a bare end stays out.
-- If batches remain that I can make, but a machine can take none, it returns what it has fitted, left before right, and waits. A return takes no time and isn't under "Applicator changes", and the next applicator on that press is a `fit`. When no batch remains, a machine finishes and returns nothing.
+### With a crib
+- A machine can take a batch only if the crib has an applicator now for each change, and one on its own other press doesn't count. Of those with the fewest changes, it takes the lowest number.
+- The new applicators leave the crib as the batch is taken. If no reel is pulled for it, they go back unfitted as it ends, and no line shows that. One that's changed goes back when that change ends.
+- A machine only returns its applicators, left before right, if batches remain that I can make and it can take none. That goes for every machine that starts with one on, however few batches there are. A return takes no time, and the next applicator on that press is a `fit`.
 - A waiting machine chooses again whenever an applicator goes back, even one of its own. A machine's two returns are one step, so nobody chooses between them. Two changes are two steps, even if they take no time.
-- Whatever happens at one moment goes in order of machine number. So a machine doesn't see what a higher-numbered one gives back at the moment that it first chooses, and may return its own applicators just before.
 - A wait that takes time and ends in a batch is one line, `wait for applicators`, at the time when it began. No other wait is shown. A machine that gets no further batch finishes at the time when it began to wait, or is idle if it never had one and returned nothing.
+- A batch that needs more of an applicator than I own keeps its number, and counts in the last line. Its wires are listed with `too few of applicator ring`, whatever the reels hold, and that names the left one if both are short.
 
-With `--fitted`:
-- A machine is a whole number from 1 to `--machines`, written as a length may be, so `1.0` is `1`. Rows may come in any order. A blank cell refuses the run. So does a machine that's listed twice or that I don't have, such as 0, even if its presses are empty, and the message gives its number, however long.
-- `none`, spelled just so, is an empty press, and a machine that isn't listed has two.
-- Starting with an applicator on takes no time, and isn't shown anywhere. From then on it's treated as one that the machine fitted itself.
-- With a crib, what's on the presses is part of what I own. If that's more of an applicator than the crib lists, the run is refused, even if no order needs it, and the message names it.
-- Machines still choose in order of number, so a batch isn't kept for a later machine that has its applicators on. But with a crib, any machine that has one on may have to take a batch or return it, however few batches there are.
+### The report
+- Only as many machines as there are batches get a heading of their own, even if they're idle. Of the rest, so does one that takes a batch or returns an applicator, and each run of idle ones shares a heading, as in "Machines 4 to 9".
+- "Applicator changes" is sorted by time, and then by machine, and has no returns. "Reels" has every reel, in the file's order.
+- "Not supplied" is sorted by the order's name, byte by byte, and then by the wire's number. A wire is "not in the rack" unless some reel, even an empty one, has both its color and its gauge.
